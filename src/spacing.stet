@@ -1,0 +1,59 @@
+// Rib spacing, as a card maker gives it and as the printer sees it. All of it is exact, since a
+// rounding error in one rib would add up across the sheet.
+
+// The upper limits in this module are far beyond any real plastic or printer.
+pub type Exact = Decimal(6)
+pub type Amount = Exact where 0 < it <= 1000
+pub type Dpi = Int where 1 <= it <= 10_000
+pub type Side = Exact where 0 < it <= 2000  // A card's width or height, in millimeters.
+
+const units_in_one = 1_000_000
+const units_in_inch = 25_400_000  // The units of an Exact number of millimeters.
+
+// Ribs per inch, or millimeters per rib.
+pub type Unit = lpi | mm
+
+pub data Spacing { amount: Amount, unit: Unit }
+
+// The width of a rib as a fraction: this many printer columns lie under this many ribs.
+pub data Pitch { columns: Term, ribs: Term }
+pub type Term = Int where 1 <= it <= 10_000_000_000_000
+
+pub fn Spacing.pitch(self, dpi: Dpi) -> Pitch {
+  // An inch has `dpi` columns, and either `amount` ribs or 25.4 / `amount` of them.
+  claim match @unit {
+    :lpi => result.columns * @amount.units == result.ribs * dpi * 1_000_000
+    :mm => result.columns * 25_400_000 == result.ribs * dpi * @amount.units
+  }
+
+  match @unit {
+    :lpi => Pitch { columns: dpi * units_in_one, ribs: @amount.units }
+    :mm => Pitch { columns: dpi * @amount.units, ribs: units_in_inch }
+  }
+}
+
+// Returns how many whole ribs fit in a width.
+pub fn Spacing.ribs_across(self, width: Side) -> Int {
+  match @unit {
+    :lpi => width.units * @amount.units / (units_in_inch * units_in_one)
+    :mm => width.units / @amount.units
+  }
+}
+
+pub fn Spacing.millimeters(self) -> F64 {
+  match @unit {
+    :lpi => 25.4 / to_float(@amount)
+    :mm => to_float(@amount)
+  }
+}
+
+pub fn Spacing.label(self) -> Text { "{@amount.text().without_trailing_zeros()} {@unit.name}" }
+
+pub fn Pitch.columns_per_rib(self) -> F64 { F64(@columns) / F64(@ribs) }
+
+pub fn to_float(number: Exact) -> F64 { F64(number.units) / F64(units_in_one) }
+
+// Returns how many printer dots it takes to cover a length.
+pub fn dots_along(length: Side, dpi: Dpi) -> Int { (length.units * dpi).ceil_div(units_in_inch) }
+
+pub fn dot_millimeters(dpi: Dpi) -> F64 { 25.4 / F64(dpi) }

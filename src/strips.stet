@@ -1,0 +1,99 @@
+// Assigns printer columns to poses.
+//
+// Each rib is cut into equal strips, one for each pose, and a column belongs to the strip that its
+// center is in. That's worked out from the column's number alone, so no error builds up.
+import ./spacing { Pitch }
+
+// These limits leave room for the widest card on the finest printer.
+pub type Column = Int where 0 <= it <= 1_000_000_000
+pub type PoseCount = Int where 1 <= it <= 1_000_000
+
+pub data Owner { rib: Size, pose: Size }
+
+// The printer can only fit `most_poses` under each rib.
+pub data TooCoarse { most_poses: Int }
+
+pub type Strips { pub readonly pitch: Pitch, pub readonly poses: PoseCount }
+  // No strip is narrower than a column.
+  claim @pitch.columns >= @poses * @pitch.ribs
+
+pub fn Strips.new(pitch: Pitch, poses: PoseCount) -> Strips {
+  claim fails == (pitch.columns < poses * pitch.ribs)
+  claim if succeeds { result.pitch == pitch and result.poses == poses }
+
+  most_poses = pitch.columns / pitch.ribs
+  if poses > most_poses { fail TooCoarse { most_poses } }
+  Strips { pitch, poses }
+}
+
+// Whether a column's center is in the ideal strip of this rib and pose. A lens turns its strips
+// around, so the last pose is on the left. The strip's edges are at `strip * columns / (ribs *
+// poses)`, which is multiplied out here.
+pub spec fn Strips.covers(self, rib: Int, pose: Int, column: Int) -> Bool {
+  strip = rib * @poses + (@poses - 1 - pose)
+  center = (2 * column + 1) * @pitch.ribs * @poses
+  0 <= pose < @poses and 2 * strip * @pitch.columns <= center < 2 * (strip + 1) * @pitch.columns
+}
+
+pub fn Strips.owner(self, column: Column) -> Owner {
+  claim @covers(result.rib, result.pose, column)
+
+  strip = Int((2 * i128(column) + 1) * @pitch.ribs * @poses / (2 * i128(@pitch.columns)))
+  Owner { rib: strip / @poses, pose: @poses - 1 - strip % @poses }
+}
+
+// Returns the first column whose center is in this strip or beyond it. Strips are counted from the
+// sheet's left edge.
+fn Strips.first_column(self, strip: Size) -> Int {
+  claim result == @strip_start(strip)
+
+  strips = i128(@pitch.ribs) * @poses
+  Int((2 * i128(strip) * @pitch.columns + strips - 1) / (2 * strips))
+}
+
+// Returns the owner of each column under the first `ribs` ribs.
+pub fn Strips.assign(self, ribs: Size) -> List<Owner> {
+  // Each column is in its owner's ideal strip, under one of those ribs.
+  claim every column in 0..result.size {
+    result[column].rib < ribs and @covers(result[column].rib, result[column].pose, column)
+  }
+
+  // No column under those ribs is left out: the next one's center is past the last rib's edge.
+  claim (2 * result.size + 1) * @pitch.ribs >= 2 * ribs * @pitch.columns
+
+  // No pose is missing from any rib.
+  claim every rib in 0..ribs {
+    every pose in 0..@poses { result.has(Owner { rib, pose }) }
+  }
+
+  owners = List.filled_by(@first_column(ribs * @poses), column => @owner(column))
+  prove every rib in 0..ribs {
+    every pose in 0..@poses { owners.has(Owner { rib, pose }) }
+  } by {
+    spec column = @strip_start(rib * @poses + (@poses - 1 - pose))
+    no_strip_is_empty(self, ribs, rib, pose)
+    one_owner_each(self, column, owners[column], Owner { rib, pose })
+  }
+
+  owners
+}
+
+spec fn Strips.strip_start(self, strip: Int) -> Int {
+  (2 * strip * @pitch.columns + @pitch.ribs * @poses - 1) / (2 * @pitch.ribs * @poses)
+}
+
+// A strip is at least a column wide, so the first column that reaches it is inside it.
+proof fn no_strip_is_empty(strips: Strips, ribs: Int, rib: Int, pose: Int) {
+  require 0 <= rib < ribs, 0 <= pose < strips.poses
+
+  spec column = strips.strip_start(rib * strips.poses + (strips.poses - 1 - pose))
+  claim strips.covers(rib, pose, column)
+  claim 0 <= column < strips.strip_start(ribs * strips.poses)
+}
+
+// No column is in two strips.
+pub proof fn one_owner_each(strips: Strips, column: Int, one: Owner, other: Owner) {
+  require strips.covers(one.rib, one.pose, column), strips.covers(other.rib, other.pose, column)
+
+  claim one == other
+}
