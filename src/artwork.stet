@@ -1,0 +1,106 @@
+// Reads the lines of a card file that draw: its colors, layers, poses and shapes.
+import vectors { vec2 }
+import ./color { Paint }
+import ./shapes { Placement, Point, Shape }
+import ./words { Words }
+
+// Layers can use layers, so without this a few dozen lines could fill any memory.
+const max_shapes = 1_000_000
+
+// A layer or a pose, with its shapes from the bottom one up.
+pub data Drawing { name: Text, is_pose: Bool, shapes: List<Shape> = [] }
+
+// New shapes go in the last of the drawings.
+pub type Artwork { colors: Map<Text, Paint>, drawings: List<Drawing>, shape_count: Int }
+
+pub fn Artwork.new() -> Artwork { Artwork { colors: Map(), drawings: [], shape_count: 0 } }
+
+pub fn Artwork.poses(self) -> List<Drawing> { @drawings.filter(drawing => drawing.is_pose) }
+
+// Reads the rest of a line that began with `keyword`.
+pub fn Artwork.read_line(edit self, keyword: Str, edit words: Words) {
+  match keyword {
+    "color" => @define_color(edit words)
+    "layer" => @start_drawing(edit words, is_pose: false)
+    "pose" => @start_drawing(edit words, is_pose: true)
+    "use" => @add(@read_use(edit words), words)
+    else => @add([@read_shape(keyword, edit words)], words)
+  }
+}
+
+fn Artwork.define_color(edit self, edit words: Words) {
+  name = words.name()
+  if @colors.has(name) { fail words.mistake("there's already a color named '{name}'") }
+  @colors[name] = @read_paint(edit words)
+}
+
+fn Artwork.start_drawing(edit self, edit words: Words, is_pose: Bool) {
+  name = words.name()
+  if @drawings.any(drawing => drawing.name == name) {
+    fail words.mistake("there's already a layer or pose named '{name}'")
+  }
+
+  @drawings.push(Drawing { name, is_pose })
+}
+
+fn Artwork.add(edit self, take added: List<Shape>, words: Words) {
+  if @drawings.is_empty() { fail words.mistake("a shape has to be in a layer or a pose") }
+  @shape_count += added.size
+  if @shape_count > max_shapes { fail words.mistake("the card has over a million shapes") }
+  @drawings[@drawings.size - 1].shapes.append(added)
+}
+
+fn Artwork.read_paint(self, edit words: Words) -> Paint {
+  words.next("#rrggbb, #rrggbbaa or a color named above", word => {
+    Paint.from_hex(word) else @colors.get(word)
+  })
+}
+
+fn Artwork.read_shape(self, keyword: Str, edit words: Words) -> Shape {
+  match keyword {
+    "circle" => {
+      paint = @read_paint(edit words)
+      center = read_point(edit words)
+      Shape(:stroke(words.positive()), [center], paint)
+    }
+    "rect" => {
+      paint = @read_paint(edit words)
+      low = read_point(edit words)
+      high = low + vec2(words.positive(), words.positive())
+      Shape(:polygon, [low, vec2(high.x, low.y), high, vec2(low.x, high.y)], paint)
+    }
+    "line" => {
+      paint = @read_paint(edit words)
+      width = words.positive()
+      Shape(:stroke(width / 2), read_points(edit words, at_least: 2), paint)
+    }
+    "polygon" => {
+      paint = @read_paint(edit words)
+      Shape(:polygon, read_points(edit words, at_least: 3), paint)
+    }
+    else => fail words.mistake("a line can't begin with '{keyword}'")
+  }
+}
+
+// Only a finished drawing can be used, so none can contain itself.
+fn Artwork.read_use(self, edit words: Words) -> List<Shape> {
+  finished = @drawings[..max(@drawings.size - 1, 0)]
+  used = words.next("a layer or pose from above", word => {
+    finished.find_where(drawing => drawing.name == word)
+  })
+
+  var placement = Placement {}
+  if words.eat("at") { placement.at = read_point(edit words) }
+  if words.eat("turn") { placement.degrees = words.number() }
+  if words.eat("scale") { placement.scale = words.positive() }
+  placement.is_mirrored = words.eat("mirror")
+  finished[used].shapes.map(shape => shape.placed(placement))
+}
+
+fn read_point(edit words: Words) -> Point { vec2(words.number(), words.number()) }
+
+fn read_points(edit words: Words, at_least: Int) -> List<Point> {
+  var points = List<Point>()
+  while points.size < at_least or not words.is_at_end() { points.push(read_point(edit words)) }
+  points
+}

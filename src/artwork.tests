@@ -1,0 +1,74 @@
+import ./words { Mistake }
+
+fn read_poses(lines: [Str]) -> List<Drawing> {
+  var artwork = Artwork()
+  for at, line in lines {
+    var words = Words(line, at + 1)
+    artwork.read_line(words.name(), edit words)
+    words.end()
+  }
+
+  artwork.poses()
+}
+
+fn mistake_in(lines: [Str]) -> Text {
+  _ = read_poses(lines) catch mistake { return mistake.message }
+  "no mistake"
+}
+
+const ink = Paint { color: color.black.light() }
+
+test "each kind of shape is read" {
+  poses = read_poses([
+    "color ink #000000",
+    "pose only",
+    "circle ink 1 2 3",
+    "rect #000000 1 2 3 4",
+    "line ink 3 0 1 2 3",
+    "polygon ink 0 0 1 0 0 1",
+  ])
+  expect poses[0].shapes == [
+    Shape(:stroke(3), [vec2(1.0, 2.0)], ink),
+    Shape(:polygon, [vec2(1.0, 2.0), vec2(4.0, 2.0), vec2(4.0, 6.0), vec2(1.0, 6.0)], ink),
+    Shape(:stroke(1.5), [vec2(0.0, 1.0), vec2(2.0, 3.0)], ink),
+    Shape(:polygon, [vec2(0.0, 0.0), vec2(1.0, 0.0), vec2(0.0, 1.0)], ink),
+  ]
+}
+
+test "a pose stacks layers, which may use layers" {
+  poses = read_poses([
+    "layer hand",
+    "circle #000000 1 0 1",
+    "layer arm",
+    "use hand at 2 0",
+    "pose wave",
+    "use arm at 10 5 turn 0 scale 2 mirror",
+    "use hand",
+    "pose gone",
+  ])
+  expect poses.map(pose => pose.name) == ["wave", "gone"]
+  expect poses[0].shapes
+    == [Shape(:stroke(2), [vec2(4.0, 5.0)], ink), Shape(:stroke(1), [vec2(1.0, 0.0)], ink)]
+}
+
+test "mistakes are explained" {
+  expect mistake_in(["circle #000000 0 0 1"]) == "a shape has to be in a layer or a pose"
+  expect mistake_in(["layer a", "use a"]) == "expected a layer or pose from above, but found 'a'"
+  expect mistake_in(["use a"]) == "expected a layer or pose from above, but found 'a'"
+  expect mistake_in(["layer a", "pose a"]) == "there's already a layer or pose named 'a'"
+  expect mistake_in(["color a #000000", "color a #ffffff"]) == "there's already a color named 'a'"
+  expect mistake_in(["pose a", "blob"]) == "a line can't begin with 'blob'"
+  expect mistake_in(["pose a", "rect red 0 0 1 1"])
+    == "expected #rrggbb, #rrggbbaa or a color named above, but found 'red'"
+  expect mistake_in(["pose a", each("polygon #000000 0 0 1 1", "line #000000 1 0 0 1 1 2")])
+    == "expected a number from -1000000 to 1000000, but found the end of the line"
+}
+
+test "layers that double each other are stopped" {
+  var lines: List<Text> = ["layer 0", "circle #000000 0 0 1"]
+  for level in 0..60 {
+    lines.extend(["layer {level + 1}", "use {level}", "use {level}"])
+  }
+
+  expect mistake_in(lines.map(line => line[..])) == "the card has over a million shapes"
+}
