@@ -1,0 +1,98 @@
+// Reads a card file. A Card is a job that the printer can do, since any other is refused here.
+import ./artwork { Artwork, Drawing }
+import ./spacing { Amount, Dpi, Exact, Side, Spacing, Unit }
+import ./strips { PoseCount, Strips }
+import ./words { Mistake, Words }
+
+pub type Card {
+  pub readonly width: Side,
+  pub readonly height: Side,
+  pub readonly spacing: Spacing,
+  pub readonly dpi: Dpi,
+  pub readonly poses: List<Drawing>,
+  pub readonly strips: Strips,
+  pub readonly ribs: Size,  // The whole ribs that fit across it.
+}
+  // The strips are cut for this card's plastic, printer and poses.
+  claim @strips.pitch == @spacing.pitch(@dpi) and @strips.poses == @poses.size
+
+// The printer can't give each pose a column under every rib.
+pub data Refusal { spacing: Spacing, dpi: Dpi, poses: PoseCount, most_poses: Int }
+
+pub fn Refusal.explanation(self) -> Text {
+  pitch = @spacing.pitch(1)
+  needed_dpi = Int((i128(@poses) * pitch.ribs + pitch.columns - 1) / pitch.columns)
+  fitting = @most_poses.with_noun("pose", "poses")
+  "at {@dpi} dpi, a rib of {@spacing.label()} has room for {fitting}, and not {@poses}. "
+    + "That takes {needed_dpi} dpi or more"
+}
+
+pub fn strips_for(spacing: Spacing, dpi: Dpi, poses: PoseCount) -> Strips {
+  Strips(spacing.pitch(dpi), poses) catch coarse {
+    fail Refusal { spacing, dpi, poses, most_poses: coarse.most_poses }
+  }
+}
+
+// The lines that a card file has at most one of.
+data Settings { size: (Side, Side)? = none, spacing: Spacing? = none, dpi: Dpi? = none }
+
+pub fn Card.read(text: Str) -> Card {
+  var settings = Settings {}, artwork = Artwork()
+  for at, line in text.trim_prefix("\u{feff}").lines() {
+    var words = Words(line, at + 1)
+    if words.is_at_end() { continue }
+    keyword = words.name()
+    match keyword[..] {
+      "size" => set_once(edit settings.size, read_size(edit words), words)
+      "ribs" => set_once(edit settings.spacing, read_spacing(edit words), words)
+      "printer" => set_once(edit settings.dpi, read_dpi(edit words), words)
+      else => artwork.read_line(keyword, edit words)
+    }
+
+    words.end()
+  }
+
+  Card(settings, artwork.poses())
+}
+
+fn Card.new(settings: Settings, take poses: List<Drawing>) -> Card {
+  (width, height) = settings.size else fail missing("size 100 70")
+  spacing = settings.spacing else fail missing("ribs 40 lpi")
+  dpi = settings.dpi else fail missing("printer 600 dpi")
+  if poses.is_empty() { fail missing("pose handstand") }
+  pose_count = PoseCount.of(poses.size) else fail mistake("the card has over a million poses")
+  ribs = spacing.ribs_across(width)
+  if ribs == 0 { fail mistake("the card is narrower than one rib") }
+  Card { width, height, spacing, dpi, poses, strips: strips_for(spacing, dpi, pose_count), ribs }
+}
+
+fn mistake(message: Str) -> Mistake { Mistake { line_number: none, message } }
+
+fn missing(example: Str) -> Mistake { mistake("the card needs a line such as '{example}'") }
+
+fn set_once<T>(edit setting: T?, take value: T, words: Words) {
+  if setting is not none { fail words.mistake("this was already set above") }
+  setting = value
+}
+
+fn read_size(edit words: Words) -> (Side, Side) { (read_side(edit words), read_side(edit words)) }
+
+fn read_side(edit words: Words) -> Side {
+  words.next("millimeters above 0 and up to 2000, to at most 6 places", word => {
+    Side.of(try Exact.read(word))
+  })
+}
+
+fn read_spacing(edit words: Words) -> Spacing {
+  amount = words.next("a number above 0 and up to 1000, to at most 6 places", word => {
+    Amount.of(try Exact.read(word))
+  })
+
+  Spacing { amount, unit: words.next("'lpi' or 'mm'", word => Unit.from_name(word)) }
+}
+
+fn read_dpi(edit words: Words) -> Dpi {
+  dpi = words.next("a whole number from 1 to 10000", word => Dpi.of(try word.to_int()))
+  words.keyword("dpi")
+  dpi
+}

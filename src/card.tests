@@ -1,0 +1,54 @@
+import tasks
+import ./samples { traffic_light }
+
+fn problem_with(text: Str) -> Text {
+  _ = Card.read(text) catch problem {
+    return match problem {
+      Mistake(mistake) => mistake.message
+      Refusal(refusal) => refusal.explanation()
+    }
+  }
+
+  "no problem"
+}
+
+fn problem_after(old_text: Str, new_text: Str) -> Text {
+  problem_with(traffic_light.replace(old_text, new_text))
+}
+
+test "a card is read, as any editor saves it" {
+  card = Card.read(each(traffic_light, "\u{feff}" + traffic_light.replace("\n", "\r\n\r\n")))
+  expect card.ribs == 40 and card.dpi == 600 and card.height == 2.54
+  expect card.poses.map(pose => pose.name) == ["red", "green", "blue"]
+}
+
+test "a job is refused one dot short of a column for each pose" {
+  expect problem_after("600 dpi", "120 dpi") == "no problem"
+  expect problem_after("600 dpi", "119 dpi")
+    == "at 119 dpi, a rib of 40 lpi has room for 2 poses, and not 3. That takes 120 dpi or more"
+  expect problem_after("40 lpi", "0.127 mm") == "no problem"
+  expect problem_after("40 lpi", "0.126999 mm").ends_with("That takes 601 dpi or more")
+}
+
+test "mistakes in the settings are explained" {
+  expect problem_with("") == "the card needs a line such as 'size 100 70'"
+  expect problem_after("ribs", "//") == "the card needs a line such as 'ribs 40 lpi'"
+  expect problem_after("pose", "layer") == "the card needs a line such as 'pose handstand'"
+  expect problem_after("ribs 40 lpi", "size 1 1") == "this was already set above"
+  expect problem_after("25.4", "0.6") == "the card is narrower than one rib"
+  expect problem_after("lpi", "cm") == "expected 'lpi' or 'mm', but found 'cm'"
+  expect problem_after("dpi", "dpi x") == "expected the end of the line, but found 'x'"
+  expect problem_after("600", "0") == "expected a whole number from 1 to 10000, but found '0'"
+  expect problem_after("40", each("0", "-40", "1001", "40.0000001"))
+    .starts_with("expected a number")
+}
+
+test "a damaged file is read or explained" (position: u16, new_byte: u8?) {
+  var bytes = copy traffic_light.bytes
+  at = Int(position) % bytes.size
+  if new_byte is some(byte) { bytes[at] = byte } else { bytes.truncate(at) }
+  _ = tasks.isolated(
+    limits: tasks.Limits { cpu: :total(1s), memory: 1 << 28 },
+    () => problem_with(bytes.utf8_lossy()).size,
+  )
+}
