@@ -42,6 +42,12 @@ pub fn Light.add(edit self, other: Light, share: F64) {
   @blue += other.blue * share
 }
 
+pub fn average(lights: [Light]) -> Light {
+  var total = darkness
+  for light in lights { total.add(light, 1 / F64(lights.size)) }
+  total
+}
+
 // A color that hides this fraction of what's beneath it.
 pub data Paint { color: Light, opacity: F64 = 1 }
 

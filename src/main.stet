@@ -3,14 +3,22 @@ import cli
 import io
 import system
 import ./card { Card, Refusal }
+import ./interlace { Print }
+import ./raster { Raster }
 import ./report { report }
 import ./words { Mistake }
 
 // Interlaces a card's poses for a sheet of ribbed plastic, and shows what each eye will see.
 type Command =
-  | report(card: cli.File)  // describe the job
+  | report(card: cli.File)         // describe the job
+  | print(card: cli.File, Output)  // write the interlaced print, as PPM
+
+data Output {
+  out: cli.File,  // where to save it
+}
 
 Command is cli.Cli
+Output is cli.Cli { out as "-o --out FILE" }
 
 const refused: u8 = 1
 const bad_input: u8 = 2
@@ -39,6 +47,30 @@ fn refuse(refusal: Refusal) -> Failure {
 fn run(command: Command) {
   match command {
     :report(file) => print_text(report(read_card(file)))
+    :print(file, options) => {
+      card = read_card(file)
+      save_sheet(Print(card), card, file, options.out)
+    }
+  }
+}
+
+// PPM has no place for a resolution, so the card maker has to be told how large to print it.
+fn save_sheet<R: Raster>(sheet: R, card: Card, card_file: cli.File, out: cli.File) {
+  save(card_file, out, add => raster.write_ppm(sheet, add))
+  io.print_error(
+    "{out.text()}: print its {sheet.width()} x {sheet.height()} dots at {card.dpi} dpi, with no scaling"
+  )
+}
+
+fn save(card_file: cli.File, out: cli.File, fill: fn(fn([u8]) fails io.Error) fails io.Error) {
+  {
+    if io.is_same_file(card_file.path(), out.path()) {
+      fail Failure { exit_code: bad_input, message: "the output would overwrite the card file" }
+    }
+
+    io.save_or_print(out.path(), fill)
+  } catch io.Error(e) {
+    fail Failure { exit_code: not_written, message: "{e}" }
   }
 }
 

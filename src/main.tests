@@ -1,5 +1,7 @@
 // These tests run the real main on a simulated machine.
-import server/scenarios { CommandResult, run_command }
+import server/scenarios {
+  CommandResult, check_all_or_nothing, read_file, read_file_bytes, run_command,
+}
 import ./samples { traffic_light }
 
 fn with_cards(scene: fn()) {
@@ -42,4 +44,49 @@ test "a card that can't be used is explained" with scenarios {
       == rejection("typo:2: expected 'lpi' or 'mm', but found 'lip'")
     expect run_command("report lost") == rejection("\"lost\": no such file or folder")
   })
+}
+
+test "the print is saved with its size" with scenarios {
+  with_cards(() => {
+    expect run_command("print card -o out")
+      == CommandResult { stderr: "out: print its 600 x 60 dots at 600 dpi, with no scaling\n" }
+
+    var expected = concat(["P6\n600 60\n255\n"])
+    for dot in 0..600 * 60 {
+      for channel in 0..3 {
+        expected.push(if channel == 2 - dot % 15 / 5 { 255 } else { 0 })
+      }
+    }
+
+    expect read_file_bytes("out") == expected
+  })
+}
+
+// The commands that save a picture.
+type Saver = print
+
+test "a refused job writes nothing" (saver: Saver) with scenarios {
+  with_cards(() => {
+    expect run_command("{saver.name} coarse -o out") == refusal
+    expect read_file_bytes("out") is none
+  })
+}
+
+test "the card file isn't overwritten" (saver: Saver) with scenarios {
+  with_cards(() => {
+    expect run_command("{saver.name} card -o ./card")
+      == rejection("the output would overwrite the card file")
+    expect read_file("card") == traffic_light
+  })
+}
+
+test "a picture that can't be saved is reported" with scenarios {
+  with_cards(() => {
+    expect run_command("print card -o lost/out")
+      == CommandResult { exit_code: 3, stderr: "ribbed: \"lost/out\": no such file or folder\n" }
+  })
+}
+
+test "whatever fails, there's a whole print or none" with scenarios {
+  with_cards(() => check_all_or_nothing("print card -o out"))
 }

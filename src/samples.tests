@@ -1,4 +1,5 @@
-// Card files that several modules' tests share.
+// Card files that several modules' tests share, and a way to read their pictures.
+import ./color { Pixel }
 
 // An inch-wide card whose three poses are plain red, green and blue.
 pub const traffic_light = """
@@ -12,3 +13,17 @@ pub const traffic_light = """
   pose blue
     rect #0000ff 0 0 2000 2000
   """
+
+// Names each pixel by a letter, with k for black and ? for a mixture.
+pub fn initials(pixels: [Pixel]) -> Text {
+  letters = pixels.map(pixel => match (pixel.red, pixel.green, pixel.blue) {
+    (255, 0, 0) => "r"
+    (0, 255, 0) => "g"
+    (0, 0, 255) => "b"
+    (255, 255, 255) => "w"
+    (0, 0, 0) => "k"
+    else => "?"
+  })
+
+  letters.join("")
+}

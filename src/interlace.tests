@@ -1,0 +1,47 @@
+import ./samples { initials, traffic_light }
+
+fn sketch(card_text: Str, y: Int = 0) -> Text {
+  card = Card.read(card_text)
+  initials(Print(card).row(y))
+}
+
+test "each rib has every pose, from the last to the first" {
+  expect sketch(traffic_light) == "bbbbbgggggrrrrr".repeat(40)
+}
+
+// The strips are 7/6 of a column wide, so the fourth holds the centers at 3.5 and 4.5.
+test "a rib of three and a half columns stays in step" {
+  expect sketch(traffic_light.replace("600 dpi", "140 dpi")) == "bgrbbgr".repeat(20)
+}
+
+// Four whole ribs fit, from 0.25 to 4.25 mm, and each has two columns.
+const corners = """
+  size 4.5 1
+  ribs 1 mm
+  printer 51 dpi
+  pose first
+    rect #ff0000 0.25 0 1 0.4
+  pose second
+    rect #0000ff 3.25 0.6 1 0.4
+  """
+
+test "the drawing is centered, upright and not mirrored" {
+  expect sketch(corners, y: 0) == "wrwwwwww"
+  expect sketch(corners, y: 1) == "wwwwwwww"
+  expect sketch(corners, y: 2) == "wwwwwwbw"
+}
+
+test "a strip is the average of its pose across the rib" {
+  card = Card.read(corners.replace("#ff0000 0.25", "#000000 0.75"))
+  expect Print(card).row(0)[1] == Pixel { red: 188, green: 188, blue: 188 }
+}
+
+type Wobble = Int where 0 <= it <= 9999
+
+test "every column shows one pose, at any spacing" (wobble: Wobble) {
+  card = Card.read(traffic_light.replace("40 lpi", "{40 + wobble / 100}.{wobble % 100} lpi"))
+  row = initials(Print(card).row(0))
+  var runs = copy row.bytes
+  runs.dedup()
+  expect runs == "bgr".repeat(card.ribs).bytes
+}
