@@ -18,9 +18,25 @@ expect_text() {
   grep -qF -- "$2" "$1" || { echo "expected '$2' in $1, but got: $(cat "$1")"; exit 1; }
 }
 
-printf 'size 25.4 5\nribs 40 lpi\nprinter 600 dpi\npose a\npose b\n' > card
+# Checks a picture's width and height, and that the file has just that many pixels.
+expect_ppm() {
+  size=$(head -n 2 "$1" | tail -n 1)
+  [ "$size" = "$2 $3" ] || { echo "expected $1 to be $2 by $3, but got $size"; exit 1; }
+  [ "$(wc -c < "$1")" -eq $(($(head -n 3 "$1" | wc -c) + 3 * $2 * $3)) ]
+}
+
+cp "$(dirname "$0")/../examples/acrobat.card" card
+
 expect_exit 0 "$PROGRAM" report card
-expect_text out '15.0000 columns'
+expect_text out '29.9625 columns'
+
+expect_exit 0 "$PROGRAM" print card -o print.ppm
+expect_ppm print.ppm 4704 3308
+
+sed 's/1200 dpi/300 dpi/' card > coarse
+expect_exit 1 "$PROGRAM" print coarse -o coarse.ppm
+expect_text err 'That takes 321 dpi or more'
+[ ! -e coarse.ppm ]
 
 expect_exit 2 "$PROGRAM" report missing
 expect_text err 'no such file or folder'
