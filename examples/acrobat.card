@@ -1,7 +1,9 @@
 // An acrobat turns a somersault across the ring, in eight poses. Lengths are in millimeters.
 size 100 70
 ribs 40.05 lpi
+lens radius 0.42 thickness 1.07 index 1.56
 printer 1200 dpi
+viewer distance 600 eyes 63
 
 color night  #1b1f4b
 color canvas #b3263a

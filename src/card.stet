@@ -1,7 +1,9 @@
 // Reads a card file. A Card is a job that the printer can do, since any other is refused here.
 import ./artwork { Artwork, Drawing }
-import ./spacing { Amount, Dpi, Exact, Side, Spacing, Unit }
+import ./lens { Index, Lens, Plastic }
+import ./spacing { Amount, Dpi, Exact, Side, Spacing, Unit, to_float }
 import ./strips { PoseCount, Strips }
+import ./viewer { Viewer }
 import ./words { Mistake, Words }
 
 pub type Card {
@@ -9,6 +11,8 @@ pub type Card {
   pub readonly height: Side,
   pub readonly spacing: Spacing,
   pub readonly dpi: Dpi,
+  pub readonly lens: Lens,
+  pub readonly viewer: Viewer,
   pub readonly poses: List<Drawing>,
   pub readonly strips: Strips,
   pub readonly ribs: Size,  // The whole ribs that fit across it.
@@ -34,7 +38,13 @@ pub fn strips_for(spacing: Spacing, dpi: Dpi, poses: PoseCount) -> Strips {
 }
 
 // The lines that a card file has at most one of.
-data Settings { size: (Side, Side)? = none, spacing: Spacing? = none, dpi: Dpi? = none }
+data Settings {
+  size: (Side, Side)? = none,
+  spacing: Spacing? = none,
+  dpi: Dpi? = none,
+  lens: Lens? = none,
+  viewer: Viewer? = none,
+}
 
 pub fn Card.read(text: Str) -> Card {
   var settings = Settings {}, artwork = Artwork()
@@ -46,6 +56,8 @@ pub fn Card.read(text: Str) -> Card {
       "size" => set_once(edit settings.size, read_size(edit words), words)
       "ribs" => set_once(edit settings.spacing, read_spacing(edit words), words)
       "printer" => set_once(edit settings.dpi, read_dpi(edit words), words)
+      "lens" => set_once(edit settings.lens, read_lens(edit words), words)
+      "viewer" => set_once(edit settings.viewer, read_viewer(edit words), words)
       else => artwork.read_line(keyword, edit words)
     }
 
@@ -59,11 +71,19 @@ fn Card.new(settings: Settings, take poses: List<Drawing>) -> Card {
   (width, height) = settings.size else fail missing("size 100 70")
   spacing = settings.spacing else fail missing("ribs 40 lpi")
   dpi = settings.dpi else fail missing("printer 600 dpi")
+  lens = settings.lens else fail missing("lens radius 0.4 thickness 1.05 index 1.56")
+  viewer = settings.viewer else Viewer {}
   if poses.is_empty() { fail missing("pose handstand") }
   pose_count = PoseCount.of(poses.size) else fail mistake("the card has over a million poses")
   ribs = spacing.ribs_across(width)
   if ribs == 0 { fail mistake("the card is narrower than one rib") }
-  Card { width, height, spacing, dpi, poses, strips: strips_for(spacing, dpi, pose_count), ribs }
+  strips = strips_for(spacing, dpi, pose_count)
+  _ = Plastic(lens, spacing.millimeters()) catch misfit { fail mistake(misfit.message) }
+  if viewer.distance < to_float(width) {
+    fail mistake("the card is wider than the viewer's distance of {viewer.distance} mm")
+  }
+
+  Card { width, height, spacing, dpi, lens, viewer, poses, strips, ribs }
 }
 
 fn mistake(message: Str) -> Mistake { Mistake { line_number: none, message } }
@@ -95,4 +115,27 @@ fn read_dpi(edit words: Words) -> Dpi {
   dpi = words.next("a whole number from 1 to 10000", word => Dpi.of(try word.to_int()))
   words.keyword("dpi")
   dpi
+}
+
+fn read_lens(edit words: Words) -> Lens {
+  radius = read_length(edit words, "radius")
+  thickness = read_length(edit words, "thickness")
+  words.keyword("index")
+  index = words.next("a number above 1 and up to 4", word => Index.of(try word.to_float()))
+  Lens { radius, thickness, index }
+}
+
+fn read_viewer(edit words: Words) -> Viewer {
+  distance = read_length(edit words, "distance")
+  eye_gap = read_length(edit words, "eyes")
+  if 2 * eye_gap > distance {
+    fail words.mistake("the distance has to be at least twice the gap between the eyes")
+  }
+
+  Viewer { distance, eye_gap }
+}
+
+fn read_length(edit words: Words, label: Str) -> F64 {
+  words.keyword(label)
+  words.positive()
 }

@@ -43,6 +43,22 @@ test "mistakes in the settings are explained" {
     .starts_with("expected a number")
 }
 
+test "the viewer has a default" {
+  expect Card.read(traffic_light).viewer == Viewer { distance: 400, eye_gap: 63 }
+  expect Card.read(traffic_light + "\nviewer distance 500 eyes 60").viewer
+    == Viewer { distance: 500, eye_gap: 60 }
+}
+
+test "a lens or a viewer that can't be is explained" {
+  expect problem_after("radius 0.5", "radius 0.3")
+    == "the lens's radius is less than half a rib's width"
+  expect problem_after("1.35", "0.1") == "the lens is so thin that its grooves would cut through it"
+  expect problem_after("1.56", each("1", "nan")).starts_with("expected a number above 1")
+  expect problem_after("25.4", "401") == "the card is wider than the viewer's distance of 400 mm"
+  expect problem_with("viewer distance 100 eyes 63")
+    == "the distance has to be at least twice the gap between the eyes"
+}
+
 test "a damaged file is read or explained" (position: u16, new_byte: u8?) {
   var bytes = copy traffic_light.bytes
   at = Int(position) % bytes.size

@@ -19,6 +19,7 @@ const corners = """
   size 4.5 1
   ribs 1 mm
   printer 51 dpi
+  lens radius 1 thickness 3 index 1.5
   pose first
     rect #ff0000 0.25 0 1 0.4
   pose second

@@ -6,6 +6,7 @@ pub const traffic_light = """
   size 25.4 2.54
   ribs 40 lpi
   printer 600 dpi
+  lens radius 0.5 thickness 1.35 index 1.56
   pose red
     rect #ff0000 0 0 2000 2000
   pose green
