@@ -11,7 +11,7 @@ pub type Card {
   pub readonly height: Side,
   pub readonly spacing: Spacing,
   pub readonly dpi: Dpi,
-  pub readonly lens: Lens,
+  pub readonly plastic: Plastic,
   pub readonly viewer: Viewer,
   pub readonly poses: List<Drawing>,
   pub readonly strips: Strips,
@@ -78,12 +78,12 @@ fn Card.new(settings: Settings, take poses: List<Drawing>) -> Card {
   ribs = spacing.ribs_across(width)
   if ribs == 0 { fail mistake("the card is narrower than one rib") }
   strips = strips_for(spacing, dpi, pose_count)
-  _ = Plastic(lens, spacing.millimeters()) catch misfit { fail mistake(misfit.message) }
+  plastic = Plastic(lens, spacing.millimeters()) catch misfit { fail mistake(misfit.message) }
   if viewer.distance < to_float(width) {
     fail mistake("the card is wider than the viewer's distance of {viewer.distance} mm")
   }
 
-  Card { width, height, spacing, dpi, lens, viewer, poses, strips, ribs }
+  Card { width, height, spacing, dpi, plastic, viewer, poses, strips, ribs }
 }
 
 fn mistake(message: Str) -> Mistake { Mistake { line_number: none, message } }

@@ -31,6 +31,13 @@ test "the report describes the job" with scenarios {
       stdout: """
         Ribs     40 at 40 lpi, each over 15.0000 columns
         Poses    3, each with 5.00 columns to a rib
+        Lens     focuses 1.393 mm down, and the print is 1.350 mm down
+        Sweep    the poses repeat after 41.8 degrees
+
+         Tilt  Left eye  Ghosts  Right eye  Ghosts
+         -9.5  red           0%  green          0%
+         +4.5  green         0%  blue           7%
+        +18.5  blue          0%  red           23%
 
         """,
     }

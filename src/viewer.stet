@@ -29,6 +29,12 @@ pub fn Viewer.tilt_for(self, eye: Eye, degrees: F64) -> Tilt {
   tilt.round_to(1).clamp(-max_tilt, max_tilt)
 }
 
+pub fn tilt_label(tilt: Tilt) -> Text {
+  size = tilt.abs().to_fixed(1)
+  if size == "0.0" { size } else if tilt < 0 { "-{size}" } else { "+{size}" }
+}
+
+expect [-3.0, -0.01, 12.34].map(tilt => tilt_label(tilt)) == ["-3.0", "0.0", "+12.3"]
 expect Viewer {}.position(:left, 0) == vec2(-31.5, -400.0)
 
 test "a positive tilt moves the viewer to the card's right" {

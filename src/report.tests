@@ -1,0 +1,49 @@
+import ./samples { traffic_light }
+
+fn impression_of(card: Card, eye: Eye, tilt: Tilt) -> Impression {
+  owners = card.strips.assign(card.ribs)
+  impression(Rig(card, card.ribs, owners.size, card.plastic), owners, card.poses.size, eye, tilt)
+}
+
+type PoseTotal = Int where 2 <= it <= 12
+type Hundredths = Int where 10 <= it <= 99
+
+test "tilting from left to right plays the poses in order" (poses: PoseTotal, extra: Hundredths) {
+  var text = traffic_light.cut_text("pose").0.replace("40 lpi", "40.{extra} lpi")
+  for pose in 0..poses { text += "pose {pose}\n" }
+  card = Card.read(text)
+  for pose in 0..poses {
+    if pose > 0 {
+      expect tilt_for_pose(card, pose - 1) < tilt_for_pose(card, pose)
+    }
+
+    expect impression_of(card, :left, tilt_for_pose(card, pose)).pose == pose
+  }
+}
+
+test "the poses repeat when the card is tilted past the last" {
+  card = Card.read(traffic_light)
+  expect impression_of(card, :left, 33).pose == 0
+}
+
+test "on the way from one pose to the next, an eye sees half of each" {
+  card = Card.read(traffic_light)
+  from = tilt_for_pose(card, 0)
+  span = tilt_for_pose(card, 1) - from
+  ghosts =
+    List.filled_by(100, step => impression_of(card, :left, from + span * F64(step) / 100).ghosts)
+  expect 0.44 < (ghosts.max() else 0) < 0.52
+}
+
+test "a lens that's out of focus makes ghosts" {
+  expect impression_of(Card.read(traffic_light), :left, 4.5).ghosts < 0.01
+
+  // Halfway to the focus, the beam is half a rib wide, and a third of it misses the strip.
+  thin = Card.read(traffic_light.replace("radius 0.5 thickness 1.35", "radius 2 thickness 2.786"))
+  expect (impression_of(thin, :left, 4.5).ghosts - 1.0 / 3).abs() < 0.02
+}
+
+test "an eye may see nothing but paper" {
+  card = Card.read(traffic_light.replace("25.4", "0.7"))
+  expect impression_of(card, :right, 50) == Impression { pose: none, ghosts: 1 }
+}
