@@ -2,22 +2,32 @@
 import cli
 import io
 import system
+import ./calibration { BandCount, Calibration, StepTooLarge }
 import ./card { Card, Refusal }
 import ./interlace { Print }
 import ./raster { Raster }
 import ./report { report }
+import ./spacing { Amount }
 import ./words { Mistake }
 
 // Interlaces a card's poses for a sheet of ribbed plastic, and shows what each eye will see.
 type Command =
-  | report(card: cli.File)         // describe the job
-  | print(card: cli.File, Output)  // write the interlaced print, as PPM
+  | report(card: cli.File)                // describe the job
+  | print(card: cli.File, Output)         // write the interlaced print, as PPM
+  | calibrate(card: cli.File, Calibrate)  // write a sheet for measuring the true spacing, as PPM
 
 data Output {
   out: cli.File,  // where to save it
 }
 
+data Calibrate {
+  out: cli.File,          // where to save it
+  bands: BandCount = 11,  // how many spacings to try
+  step: Amount?,          // the difference between them, in the card's unit
+}
+
 Command is cli.Cli
+Calibrate is cli.Cli { out as "-o --out FILE" }
 Output is cli.Cli { out as "-o --out FILE" }
 
 const refused: u8 = 1
@@ -27,18 +37,20 @@ const not_written: u8 = 3
 type Failure { exit_code: u8, message: Text }
 
 fn read_card(file: cli.File) -> Card {
-  text = io.read_text(file.path()) catch e { fail Failure { exit_code: bad_input, message: "{e}" } }
+  text = io.read_text(file.path()) catch e { fail reject("{e}") }
 
   Card.read(text) catch problem {
     fail match problem {
       Refusal(refusal) => refuse(refusal)
       Mistake(mistake) => {
         line = if mistake.line_number is some(number) { ":{number}" } else { "" }
-        Failure { exit_code: bad_input, message: "{file.text()}{line}: {mistake.message}" }
+        reject("{file.text()}{line}: {mistake.message}")
       }
     }
   }
 }
+
+fn reject(message: Str) -> Failure { Failure { exit_code: bad_input, message } }
 
 fn refuse(refusal: Refusal) -> Failure {
   Failure { exit_code: refused, message: "refused: {refusal.explanation()}" }
@@ -51,7 +63,21 @@ fn run(command: Command) {
       card = read_card(file)
       save_sheet(Print(card), card, file, options.out)
     }
+    :calibrate(file, options) => calibrate(file, options)
   }
+}
+
+fn calibrate(file: cli.File, options: Calibrate) {
+  card = read_card(file)
+  step = options.step else calibration.default_step(card)
+  sheet = Calibration(card, options.bands, step) catch problem {
+    fail match problem {
+      Refusal(refusal) => refuse(refusal)
+      StepTooLarge(_) => reject("the bands' spacings have to stay above 0 and up to 1000")
+    }
+  }
+
+  save_sheet(sheet, card, file, options.out)
 }
 
 // PPM has no place for a resolution, so the card maker has to be told how large to print it.
@@ -65,7 +91,7 @@ fn save_sheet<R: Raster>(sheet: R, card: Card, card_file: cli.File, out: cli.Fil
 fn save(card_file: cli.File, out: cli.File, fill: fn(fn([u8]) fails io.Error) fails io.Error) {
   {
     if io.is_same_file(card_file.path(), out.path()) {
-      fail Failure { exit_code: bad_input, message: "the output would overwrite the card file" }
+      fail reject("the output would overwrite the card file")
     }
 
     io.save_or_print(out.path(), fill)

@@ -70,7 +70,7 @@ test "the print is saved with its size" with scenarios {
 }
 
 // The commands that save a picture.
-type Saver = print
+type Saver = print | calibrate
 
 test "a refused job writes nothing" (saver: Saver) with scenarios {
   with_cards(() => {
@@ -96,4 +96,13 @@ test "a picture that can't be saved is reported" with scenarios {
 
 test "whatever fails, there's a whole print or none" with scenarios {
   with_cards(() => check_all_or_nothing("print card -o out"))
+}
+
+test "the calibration sheet takes a step and a number of bands" with scenarios {
+  with_cards(() => {
+    expect run_command("calibrate card -o out --bands 3 --step 0.25")
+      == CommandResult { stderr: "out: print its 1140 x 645 dots at 600 dpi, with no scaling\n" }
+    expect run_command("calibrate card -o out --step 8")
+      == rejection("the bands' spacings have to stay above 0 and up to 1000")
+  })
 }
