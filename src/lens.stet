@@ -65,7 +65,7 @@ fn Plastic.first_hit(self, start: Point, direction: Point) -> (Point, Point) {
   }
 }
 
-fn Plastic.rib_at(self, x: F64) -> Int {
+pub fn Plastic.rib_at(self, x: F64) -> Int {
   (x / @rib_width).floor().to_int() else panic("a ray reaches the plastic at a finite distance")
 }
 

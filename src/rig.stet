@@ -14,6 +14,7 @@ pub type Rig {
   pub readonly ribs: Int,
   pub readonly viewer: Viewer,
   pub readonly sheet_left: F64,
+  pub readonly seen_width: F64,  // How much of the plastic the sheet is seen through.
   pub readonly column_width: F64,
   columns: Int,
 }
@@ -38,6 +39,7 @@ pub fn Rig.new(card: Card, sheet_ribs: Int, columns: Int, actual: Plastic) -> Ri
     ribs,
     viewer: card.viewer,
     sheet_left: (F64(ribs) * plastic.rib_width - F64(sheet_ribs) * card.plastic.rib_width) / 2,
+    seen_width: F64(sheet_ribs) * card.plastic.rib_width / fanning,
     column_width: spacing.dot_millimeters(card.dpi),
     columns,
   }

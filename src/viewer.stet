@@ -16,16 +16,18 @@ pub table Eye | side: F64 {
 // Millimeters from the middle of the card to the bridge of the nose, and between the eyes.
 pub data Viewer { distance: Positive = 400, eye_gap: Positive = 63 } where 2 * eye_gap <= distance
 
+pub fn Viewer.offset(self, eye: Eye) -> F64 { eye.side * @eye_gap / 2 }
+
 // Returns where an eye is, with x to the right of the card's middle and y into the card.
 pub fn Viewer.position(self, eye: Eye, tilt: Tilt) -> Point {
   angle = tilt.to_radians()
-  vec2(eye.side * @eye_gap / 2, -@distance).rotate(vec2(angle.cos(), angle.sin()))
+  vec2(@offset(eye), -@distance).rotate(vec2(angle.cos(), angle.sin()))
 }
 
 // Returns the tilt that puts an eye this many degrees right of straight ahead of the card, or the
 // nearest that's allowed.
 pub fn Viewer.tilt_for(self, eye: Eye, degrees: F64) -> Tilt {
-  tilt = degrees - (eye.side * @eye_gap / 2).atan2(@distance).to_degrees()
+  tilt = degrees - @offset(eye).atan2(@distance).to_degrees()
   tilt.round_to(1).clamp(-max_tilt, max_tilt)
 }
 

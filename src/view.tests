@@ -1,0 +1,65 @@
+import ./card { Card }
+import ./interlace { Print }
+import ./samples as cards
+
+// Returns the rows of what an eye sees, in a frame that's 40 pixels wide.
+fn see(card_text: Str, eye: Eye, tilt: Tilt) -> List<List<Pixel>> {
+  card = Card.read(card_text)
+  print = Print(card)
+  rig = Rig(card, card.ribs, print.width(), card.plastic)
+  height_mm = F64(print.height()) * rig.column_width
+  frame = Frame(rig, height_mm, [tilt], size: 40)
+  scan = Scan(print, height_mm, frame)
+  view = View(rig, frame, eye, tilt)
+  List.filled_by(frame.height, y => view.row(scan, y))
+}
+
+fn middle_of(rows: [List<Pixel>]) -> Pixel { rows[rows.size / 2][20] }
+
+test "the two eyes can see different poses" {
+  expect cards.initials([middle_of(see(cards.traffic_light, :left, -9.5))]) == "r"
+  expect cards.initials([middle_of(see(cards.traffic_light, :right, -9.5))]) == "g"
+}
+
+test "a lens that's out of focus lets both neighbors show through" {
+  thin = cards.traffic_light.replace("radius 0.5 thickness 1.35", "radius 2 thickness 2.786")
+  light = middle_of(see(thin, :left, 4.5)).light()
+
+  // The beam is half a rib wide, and the strip is a third.
+  expect (light.green - 2.0 / 3).abs() < 0.03
+  expect (light.red - 1.0 / 6).abs() < 0.03 and (light.blue - 1.0 / 6).abs() < 0.03
+}
+
+type Degrees = Int where -60 <= it <= 60
+
+test "the plastic adds no light and takes none away" (degrees: Degrees, eye: Eye) {
+  light = middle_of(see(cards.traffic_light, eye, F64(degrees))).light()
+  expect (light.red + light.green + light.blue - 1).abs() < 0.02
+}
+
+const flag = """
+  size 40 20
+  ribs 1 mm
+  printer 100 dpi
+  lens radius 1 thickness 3 index 1.5
+  viewer distance 40 eyes 1
+  pose only
+    rect #0000ff 0 0 40 20
+    rect #ff0000 0 0 20 10
+  """
+
+test "the picture is upright, and not mirrored" {
+  rows = see(flag, :left, 0)
+  expect cards.initials([rows[4][9], rows[4][30], rows[15][9], rows[15][30]]) == "rbbb"
+}
+
+test "the near edge looks taller, and all of it is in the frame" {
+  rows = see(flag, :left, 30)
+  heights = List.filled_by(40, x => rows.count(row => row[x] != backdrop))
+
+  // By hand: the sheet is seen through 38.1 mm of plastic, whose edges are 49.5 and 30.5 mm away.
+  // The right one looks 21.8 mm out and 26.3 tall, so a pixel is 1.09 mm. The left one looks 13.4
+  // out and 16.2 tall.
+  expect rows.size == 25 and heights[39] == 25
+  expect heights.find_where(height => height > 0) == 7 and heights[7] == 15
+}
