@@ -5,30 +5,42 @@ import system
 import ./calibration { BandCount, Calibration, StepTooLarge }
 import ./card { Card, Refusal }
 import ./interlace { Print }
+import ./preview { Preview, ViewSize }
 import ./raster { Raster }
 import ./report { report }
+import ./rig { Rig, tilt_for_pose }
 import ./spacing { Amount }
+import ./viewer { Tilt }
 import ./words { Mistake }
 
 // Interlaces a card's poses for a sheet of ribbed plastic, and shows what each eye will see.
 type Command =
-  | report(card: cli.File)                // describe the job
-  | print(card: cli.File, Output)         // write the interlaced print, as PPM
-  | calibrate(card: cli.File, Calibrate)  // write a sheet for measuring the true spacing, as PPM
+  | report(card: cli.File)                   // describe the job
+  | print(card: cli.File, PrintOptions)      // write the interlaced print, as PPM
+  | preview(card: cli.File, PreviewOptions)  // draw what each eye sees at each tilt, as PPM
+  // write a sheet for measuring the true spacing, as PPM
+  | calibrate(card: cli.File, CalibrateOptions)
 
-data Output {
+data PrintOptions {
   out: cli.File,  // where to save it
 }
 
-data Calibrate {
+data PreviewOptions {
+  out: cli.File,         // where to save it
+  tilts: List<Tilt>,     // a tilt to draw, in place of one for each pose
+  size: ViewSize = 440,  // pixels on the longer side of each view
+}
+
+data CalibrateOptions {
   out: cli.File,          // where to save it
   bands: BandCount = 11,  // how many spacings to try
   step: Amount?,          // the difference between them, in the card's unit
 }
 
 Command is cli.Cli
-Calibrate is cli.Cli { out as "-o --out FILE" }
-Output is cli.Cli { out as "-o --out FILE" }
+PreviewOptions is cli.Cli { out as "-o --out FILE", tilts as "--tilt DEGREES" }
+CalibrateOptions is cli.Cli { out as "-o --out FILE" }
+PrintOptions is cli.Cli { out as "-o --out FILE" }
 
 const refused: u8 = 1
 const bad_input: u8 = 2
@@ -63,11 +75,25 @@ fn run(command: Command) {
       card = read_card(file)
       save_sheet(Print(card), card, file, options.out)
     }
+    :preview(file, options) => preview_card(file, options)
     :calibrate(file, options) => calibrate(file, options)
   }
 }
 
-fn calibrate(file: cli.File, options: Calibrate) {
+fn preview_card(file: cli.File, options: PreviewOptions) {
+  card = read_card(file)
+  tilts = if options.tilts.is_empty() {
+    List.filled_by(card.poses.size, pose => tilt_for_pose(card, pose))
+  } else {
+    options.tilts
+  }
+
+  print = Print(card)
+  picture = Preview(print, Rig(card, card.ribs, print.width(), card.plastic), tilts, options.size)
+  save(file, options.out, add => raster.write_ppm(picture, add))
+}
+
+fn calibrate(file: cli.File, options: CalibrateOptions) {
   card = read_card(file)
   step = options.step else calibration.default_step(card)
   sheet = Calibration(card, options.bands, step) catch problem {

@@ -70,7 +70,7 @@ test "the print is saved with its size" with scenarios {
 }
 
 // The commands that save a picture.
-type Saver = print | calibrate
+type Saver = print | preview | calibrate
 
 test "a refused job writes nothing" (saver: Saver) with scenarios {
   with_cards(() => {
@@ -104,5 +104,19 @@ test "the calibration sheet takes a step and a number of bands" with scenarios {
       == CommandResult { stderr: "out: print its 1140 x 645 dots at 600 dpi, with no scaling\n" }
     expect run_command("calibrate card -o out --step 8")
       == rejection("the bands' spacings have to stay above 0 and up to 1000")
+  })
+}
+
+fn saved_picture_starts_with(header: Str) -> Bool {
+  read_file_bytes("out") is some(bytes) and bytes.starts_with(header)
+}
+
+test "the preview has a tilt for each pose, unless some are chosen" with scenarios {
+  with_cards(() => {
+    expect run_command("preview card -o out --size 100") == CommandResult {}
+    expect saved_picture_starts_with("P6\n236 141\n")
+    expect run_command("preview card -o out --size 100 --tilt -5") == CommandResult {}
+    expect saved_picture_starts_with("P6\n236 54\n")
+    expect run_command("preview card -o out --tilt {each("61", "nan")}").exit_code == 2
   })
 }

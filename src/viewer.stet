@@ -8,9 +8,9 @@ import ./shapes { Point }
 pub const max_tilt = 60.0
 pub type Tilt = F64 where -max_tilt <= it <= max_tilt, "has to be from -60 to 60 degrees"
 
-pub table Eye | side: F64 {
-  left        | -1
-  right       | 1
+pub table Eye | side: F64 | initial: Str {
+  left        | -1        | "L"
+  right       | 1         | "R"
 }
 
 // Millimeters from the middle of the card to the bridge of the nose, and between the eyes.
