@@ -86,6 +86,20 @@ fn Card.new(settings: Settings, take poses: List<Drawing>) -> Card {
   Card { width, height, spacing, dpi, plastic, viewer, poses, strips, ribs }
 }
 
+// Returns plastic with the card's lens, and another spacing in the card's unit.
+pub fn Card.other_plastic(self, amount: Amount) -> Plastic {
+  other = Spacing { amount, unit: @spacing.unit }
+
+  // Anything further off is a number in the wrong unit, and could mean billions of ribs to trace.
+  if amount * 2 < @spacing.amount or amount > @spacing.amount * 2 {
+    fail mistake("{other.label()} isn't within a factor of 2 of the card's {@spacing.label()}")
+  }
+
+  Plastic(@plastic.lens, other.millimeters()) catch misfit {
+    fail mistake("at {other.label()}, {misfit.message}")
+  }
+}
+
 fn mistake(message: Str) -> Mistake { Mistake { line_number: none, message } }
 
 fn missing(example: Str) -> Mistake { mistake("the card needs a line such as '{example}'") }

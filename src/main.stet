@@ -5,6 +5,7 @@ import system
 import ./calibration { BandCount, Calibration, StepTooLarge }
 import ./card { Card, Refusal }
 import ./interlace { Print }
+import ./lens { Plastic }
 import ./preview { Preview, ViewSize }
 import ./raster { Raster }
 import ./report { report }
@@ -29,18 +30,22 @@ data PreviewOptions {
   out: cli.File,         // where to save it
   tilts: List<Tilt>,     // a tilt to draw, in place of one for each pose
   size: ViewSize = 440,  // pixels on the longer side of each view
+  through: Amount?,      // the plastic's spacing, if it isn't what the card says
 }
 
 data CalibrateOptions {
   out: cli.File,          // where to save it
   bands: BandCount = 11,  // how many spacings to try
   step: Amount?,          // the difference between them, in the card's unit
+  through: Amount?,       // draw how the sheet would look through plastic with this spacing
 }
 
 Command is cli.Cli
 PreviewOptions is cli.Cli { out as "-o --out FILE", tilts as "--tilt DEGREES" }
 CalibrateOptions is cli.Cli { out as "-o --out FILE" }
 PrintOptions is cli.Cli { out as "-o --out FILE" }
+
+const calibration_view_size = 700
 
 const refused: u8 = 1
 const bad_input: u8 = 2
@@ -88,9 +93,14 @@ fn preview_card(file: cli.File, options: PreviewOptions) {
     options.tilts
   }
 
+  plastic = if options.through is some(amount) { other_plastic(card, amount) } else { card.plastic }
   print = Print(card)
-  picture = Preview(print, Rig(card, card.ribs, print.width(), card.plastic), tilts, options.size)
+  picture = Preview(print, Rig(card, card.ribs, print.width(), plastic), tilts, options.size)
   save(file, options.out, add => raster.write_ppm(picture, add))
+}
+
+fn other_plastic(card: Card, amount: Amount) -> Plastic {
+  card.other_plastic(amount) catch mistake { fail reject("--through: {mistake.message}") }
 }
 
 fn calibrate(file: cli.File, options: CalibrateOptions) {
@@ -103,7 +113,13 @@ fn calibrate(file: cli.File, options: CalibrateOptions) {
     }
   }
 
-  save_sheet(sheet, card, file, options.out)
+  if options.through is some(amount) {
+    rig = Rig(card, sheet.ribs, sheet.width(), other_plastic(card, amount))
+    picture = Preview(sheet, rig, [0], calibration_view_size)
+    save(file, options.out, add => raster.write_ppm(picture, add))
+  } else {
+    save_sheet(sheet, card, file, options.out)
+  }
 }
 
 // PPM has no place for a resolution, so the card maker has to be told how large to print it.

@@ -120,3 +120,17 @@ test "the preview has a tilt for each pose, unless some are chosen" with scenari
     expect run_command("preview card -o out --tilt {each("61", "nan")}").exit_code == 2
   })
 }
+
+test "either sheet can be seen through other plastic" with scenarios {
+  with_cards(() => {
+    command = each("preview card -o out --size 50", "calibrate card -o out --bands 1")
+    expect run_command("{command} --through 40") == CommandResult {}
+    matching = read_file_bytes("out")
+    expect run_command("{command} --through 41") == CommandResult {}
+    expect read_file_bytes("out") != matching
+    expect run_command("{command} --through 0.635")
+      == rejection("--through: 0.635 lpi isn't within a factor of 2 of the card's 40 lpi")
+    expect run_command("{command} --through 21")
+      == rejection("--through: at 21 lpi, the lens's radius is less than half a rib's width")
+  })
+}

@@ -1,12 +1,17 @@
 import ./card { Card }
 import ./interlace { Print }
+import ./lens { Plastic }
 import ./samples as cards
 
 // Returns the rows of what an eye sees, in a frame that's 40 pixels wide.
 fn see(card_text: Str, eye: Eye, tilt: Tilt) -> List<List<Pixel>> {
   card = Card.read(card_text)
+  see_through(card, card.plastic, eye, tilt)
+}
+
+fn see_through(card: Card, plastic: Plastic, eye: Eye, tilt: Tilt) -> List<List<Pixel>> {
   print = Print(card)
-  rig = Rig(card, card.ribs, print.width(), card.plastic)
+  rig = Rig(card, card.ribs, print.width(), plastic)
   height_mm = F64(print.height()) * rig.column_width
   frame = Frame(rig, height_mm, [tilt], size: 40)
   scan = Scan(print, height_mm, frame)
@@ -62,4 +67,12 @@ test "the near edge looks taller, and all of it is in the frame" {
   // out and 16.2 tall.
   expect rows.size == 25 and heights[39] == 25
   expect heights.find_where(height => height > 0) == 7 and heights[7] == 15
+}
+
+test "through the wrong plastic, the poses wipe across the card" {
+  card = Card.read(cards.traffic_light)
+  row = see_through(card, card.other_plastic(40.8), :left, 4.5)[2]
+
+  // Narrower ribs slip 0.4 of a rib inward by each edge, which is more than a strip.
+  expect cards.initials([row[2], row[20], row[37]]) == "rgb"
 }
