@@ -4,6 +4,7 @@ import io
 import system
 import ./calibration { BandCount, Calibration, StepTooLarge }
 import ./card { Card, Refusal }
+import ./diagram { diagram }
 import ./interlace { Print }
 import ./lens { Plastic }
 import ./preview { Preview, ViewSize }
@@ -21,6 +22,7 @@ type Command =
   | preview(card: cli.File, PreviewOptions)  // draw what each eye sees at each tilt, as PPM
   // write a sheet for measuring the true spacing, as PPM
   | calibrate(card: cli.File, CalibrateOptions)
+  | rays(card: cli.File, RaysOptions)  // draw the rays through one rib, as SVG
 
 data PrintOptions {
   out: cli.File,  // where to save it
@@ -40,7 +42,13 @@ data CalibrateOptions {
   through: Amount?,       // draw how the sheet would look through plastic with this spacing
 }
 
+data RaysOptions {
+  out: cli.File,   // where to save it
+  tilt: Tilt = 0,  // the card's tilt
+}
+
 Command is cli.Cli
+RaysOptions is cli.Cli { out as "-o --out FILE", tilt as "--tilt DEGREES" }
 PreviewOptions is cli.Cli { out as "-o --out FILE", tilts as "--tilt DEGREES" }
 CalibrateOptions is cli.Cli { out as "-o --out FILE" }
 PrintOptions is cli.Cli { out as "-o --out FILE" }
@@ -82,6 +90,10 @@ fn run(command: Command) {
     }
     :preview(file, options) => preview_card(file, options)
     :calibrate(file, options) => calibrate(file, options)
+    :rays(file, options) => {
+      svg = diagram(read_card(file), options.tilt)
+      save(file, options.out, add => add(svg))
+    }
   }
 }
 

@@ -70,7 +70,7 @@ test "the print is saved with its size" with scenarios {
 }
 
 // The commands that save a picture.
-type Saver = print | preview | calibrate
+type Saver = print | preview | calibrate | rays
 
 test "a refused job writes nothing" (saver: Saver) with scenarios {
   with_cards(() => {
@@ -132,5 +132,12 @@ test "either sheet can be seen through other plastic" with scenarios {
       == rejection("--through: 0.635 lpi isn't within a factor of 2 of the card's 40 lpi")
     expect run_command("{command} --through 21")
       == rejection("--through: at 21 lpi, the lens's radius is less than half a rib's width")
+  })
+}
+
+test "the rays are saved as SVG" with scenarios {
+  with_cards(() => {
+    expect run_command("rays card -o out --tilt 12") == CommandResult {}
+    expect read_file("out") is some(svg) and svg.starts_with("<svg") and svg.contains("+12.0°")
   })
 }

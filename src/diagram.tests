@@ -1,0 +1,27 @@
+import ./samples { traffic_light }
+
+// Returns the x at which each of an eye's rays ends.
+fn landings(svg: Str, eye: Eye) -> List<F64> {
+  lines = svg.split_text("<polyline points=\"")
+    .list()[1..]
+    .filter(line => line.cut('>').0.contains(ray_color(eye)))
+  lines.map(line => {
+    last_point = line.cut('"').0.words().last() else panic("a ray has points")
+    last_point.cut(',').0.to_float() else panic("a point has numbers")
+  })
+}
+
+test "each eye's rays end on the strip that it sees" {
+  svg = diagram(Card.read(traffic_light), -9.5)
+
+  // The middle rib runs from 300 to 600, with the first pose on its right. The ray that's nearest
+  // the groove may slip into the next rib.
+  expect landings(svg, :left).size == rays_shown
+  expect landings(svg, :left)[..rays_shown - 1].all(x => 500 < x < 600)
+  expect landings(svg, :right)[..rays_shown - 1].all(x => 400 < x < 500)
+}
+
+test "a pose's name can't break the picture" {
+  svg = diagram(Card.read(traffic_light.replace("pose red", "pose <r&d>")), 0)
+  expect svg.contains(">1. &lt;r&amp;d&gt;</text>")
+}
