@@ -33,6 +33,22 @@ expect_text out '29.9625 columns'
 expect_exit 0 "$PROGRAM" print card -o print.ppm
 expect_ppm print.ppm 4704 3308
 
+expect_exit 0 "$PROGRAM" preview card -o preview.ppm
+expect_ppm preview.ppm 1832 1416
+
+expect_exit 0 "$PROGRAM" calibrate card -o calibration.ppm
+expect_ppm calibration.ppm 5752 4727
+
+expect_exit 0 "$PROGRAM" rays card -o rays.svg --tilt 19.5
+expect_text rays.svg '8. ta_da'
+
+# The widest card on the finest printer, through a pipe. Its 3,153 ribs end at column 787,265.9.
+sed 's/^size .*/size 2000 0.254/; s/1200 dpi/10000 dpi/; s/distance 600/distance 2000/' card > wide
+bytes=$("$PROGRAM" print wide -o /dev/stdout 2> err | wc -c)
+expect_text err '787266 x 100 dots'
+[ "$bytes" -eq $((18 + 3 * 787266 * 100)) ]
+expect_exit 0 "$PROGRAM" preview wide -o wide.ppm
+
 sed 's/1200 dpi/300 dpi/' card > coarse
 expect_exit 1 "$PROGRAM" print coarse -o coarse.ppm
 expect_text err 'That takes 321 dpi or more'
