@@ -13,3 +13,19 @@
 5. The preview shows what the plastic would do to the real print. It hides no ghosts, and adds no light or color of its own.
 6. The calibration band that looks even through my plastic is labeled with my plastic's spacing.
 7. My card file is never overwritten, and a failed run never leaves half a picture.
+
+## Other rules
+- The ribs run down the card, so it tilts left and right, and the two eyes may see different poses.
+- A column whose center is exactly on the edge between two strips goes to the one on the right.
+- A strip's color is its pose's average across the whole rib, so detail narrower than a rib is blurred.
+- The paper is white. It shows where nothing is drawn, and through an outer rib at a steep tilt.
+- The print's height is rounded up to a whole dot.
+- The tilts in the report and the default preview put each pose in front of the left eye, to a tenth of a degree. A pose that needs more than 60 degrees gets 60.
+- Ghosts are the share of an eye's rays, over the whole card, that miss the pose it sees most of.
+- Every command refuses a card that the printer can't do, even one that wouldn't print its poses.
+- A calibration band is two poses, so the sheet is refused if any band has under two columns to a rib.
+- The calibration sheet's default step is the largest of 1, 2 or 5 times a power of ten that slips at most a fifth of a rib across the card, or across 100 ribs if the card has fewer.
+- A lens's radius is at least half a rib's width, its thickness is more than its grooves' depth, and its index is above 1 and at most 4.
+- The viewer's distance is at least the card's width, and at least twice the gap between the eyes.
+- `--through` is in the card's unit, and within a factor of 2 of its spacing.
+- Limits: 2,000 mm a side, 10,000 dpi, a spacing up to 1,000, six decimal places in a size or a spacing, other numbers up to a million, a million poses, and a million shapes counting each `use`. A view is 16 to 4,000 pixels, and a sheet has up to 1,000 bands.
