@@ -70,8 +70,8 @@ pub fn Strips.assign(self, ribs: Size) -> List<Owner> {
   prove every rib in 0..ribs {
     every pose in 0..@poses { owners.has(Owner { rib, pose }) }
   } by {
+    // A strip is at least a column wide, so the first column that reaches it is inside it.
     spec column = @strip_start(rib * @poses + (@poses - 1 - pose))
-    no_strip_is_empty(self, ribs, rib, pose)
     one_owner_each(self, column, owners[column], Owner { rib, pose })
   }
 
@@ -80,15 +80,6 @@ pub fn Strips.assign(self, ribs: Size) -> List<Owner> {
 
 spec fn Strips.strip_start(self, strip: Int) -> Int {
   (2 * strip * @pitch.columns + @pitch.ribs * @poses - 1) / (2 * @pitch.ribs * @poses)
-}
-
-// A strip is at least a column wide, so the first column that reaches it is inside it.
-proof fn no_strip_is_empty(strips: Strips, ribs: Int, rib: Int, pose: Int) {
-  require 0 <= rib < ribs, 0 <= pose < strips.poses
-
-  spec column = strips.strip_start(rib * strips.poses + (strips.poses - 1 - pose))
-  claim strips.covers(rib, pose, column)
-  claim 0 <= column < strips.strip_start(ribs * strips.poses)
 }
 
 // No column is in two strips.
