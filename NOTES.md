@@ -17,7 +17,8 @@
 ## Other rules
 - The ribs run down the card, so it tilts left and right, and the two eyes may see different poses.
 - A column whose center is exactly on the edge between two strips goes to the one on the right.
-- A strip's color is its pose's average across the whole rib, so detail narrower than a rib is blurred.
+- A strip's color is its pose's average across the whole rib, so detail narrower than a rib is blurred, however narrow it is.
+- A row of dots shows the drawing along the row's center, so a level line that's thinner than a dot can fall between two rows.
 - The paper is white. It shows where nothing is drawn, and through an outer rib at a steep tilt.
 - The print's height is rounded up to a whole dot.
 - The tilts in the report and the default preview put each pose in front of the left eye, to a tenth of a degree. A pose that needs more than 60 degrees gets 60.

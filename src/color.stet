@@ -42,14 +42,10 @@ pub fn Light.add(edit self, other: Light, share: F64) {
   @blue += other.blue * share
 }
 
-pub fn average(lights: [Light]) -> Light {
-  var total = darkness
-  for light in lights { total.add(light, 1 / F64(lights.size)) }
-  total
-}
-
 // A color that hides this fraction of what's beneath it.
 pub data Paint { color: Light, opacity: F64 = 1 }
+
+pub const clear = Paint { color: darkness, opacity: 0 }
 
 // Reads #rrggbb, or #rrggbbaa with an opacity.
 pub fn Paint.from_hex(text: Str) -> Paint? {
@@ -66,6 +62,17 @@ pub fn Paint.over(self, beneath: Light) -> Light {
   mixed.add(@color, @opacity)
   mixed.add(beneath, 1 - @opacity)
   mixed
+}
+
+// Returns one paint that looks like this one on top of another.
+pub fn Paint.laid_on(self, beneath: Paint) -> Paint {
+  showing = beneath.opacity * (1 - @opacity)
+  if showing == 0 { return self }
+  opacity = @opacity + showing
+  var color = darkness
+  color.add(@color, @opacity / opacity)
+  color.add(beneath.color, showing / opacity)
+  Paint { color, opacity }
 }
 
 test "every level survives the trip through light" {

@@ -3,11 +3,10 @@ import vectors { vec2 }
 import ./card { Card }
 import ./color { Pixel }
 import ./raster { Raster }
+import ./scanline
 import ./shapes { Shape }
 import ./spacing
 import ./strips { Owner }
-
-const samples_per_rib = 8
 
 pub type Print { card: read Card, pub readonly owners: List<Owner> }
 
@@ -40,8 +39,5 @@ pub fn weave(owners: [Owner], colors: [List<Pixel>]) -> List<Pixel> {
 fn colors_by_rib(card: Card, pose: [Shape], down: F64) -> List<Pixel> {
   rib_width = card.spacing.millimeters()
   trimmed = (spacing.to_float(card.width) - F64(card.ribs) * rib_width) / 2
-  step = rib_width / F64(samples_per_rib)
-  var samples = List.filled(card.ribs * samples_per_rib, color.white.light())
-  shapes.paint_row(pose, vec2(trimmed + step / 2, down), step, edit samples)
-  samples.chunks(samples_per_rib).map(rib => color.average(rib).pixel())
+  scanline.averages(pose, vec2(trimmed, down), rib_width, card.ribs).map(light => light.pixel())
 }

@@ -37,6 +37,23 @@ test "a strip is the average of its pose across the rib" {
   expect Print(card).row(0)[1] == Pixel { red: 188, green: 188, blue: 188 }
 }
 
+// A tenth of a rib of black leaves 90% of the light, which sRGB writes as 243.
+test "a thin line shows wherever it is in a rib" {
+  x = F64(2050 + 5 * each(0..=180)) / 1000
+  card = Card.read("""
+    size 10 1
+    ribs 1 mm
+    printer 600 dpi
+    lens radius 1 thickness 3 index 1.5
+    pose only
+      line #000000 0.1 {x} -1 {x} 2
+    """)
+
+  // The third rib has the columns from 47 to 70.
+  expect Print(card).row(0).map(pixel => Int(pixel.green))
+    == List.filled(47, 255) + List.filled(24, 243) + List.filled(165, 255)
+}
+
 type Wobble = Int where 0 <= it <= 9999
 
 test "every column shows one pose, at any spacing" (wobble: Wobble) {

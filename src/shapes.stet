@@ -1,6 +1,6 @@
 // Flat shapes, in millimeters, with y running down the card.
 import vectors { vec2 }
-import ./color { Light, Paint }
+import ./color { Paint }
 
 pub type Point = vectors.Vec2<F64>
 pub type Points = List<Point> where it.size > 0
@@ -10,7 +10,13 @@ pub type Outline =
   | polygon              // Everything inside the closed path, by the even-odd rule.
 
 // `low` and `high` are the corners of a box around it.
-pub type Shape { outline: Outline, points: Points, paint: Paint, low: Point, high: Point }
+pub type Shape {
+  outline: Outline,
+  points: Points,
+  pub readonly paint: Paint,
+  low: Point,
+  high: Point,
+}
 
 // Where a layer goes. It's mirrored, scaled and turned clockwise about its origin, and then moved.
 pub data Placement {
@@ -46,52 +52,85 @@ fn Placement.move(self, point: Point) -> Point {
   @at + facing.scale(@scale).rotate(vec2(angle.cos(), angle.sin()))
 }
 
-fn Shape.contains(self, point: Point) -> Bool {
-  match @outline {
-    :stroke(radius) => is_near_path(@points, point, radius)
-    :polygon => is_inside_polygon(@points, point)
+// A stretch of a level line, from left to right.
+pub data Span { from: F64, to: F64 }
+
+pub fn Shape.reaches(self, y: F64) -> Bool { @low.y <= y <= @high.y }
+
+// Returns the stretches of the level line at `y` that are inside the shape. They're in order, and
+// don't touch, so that paint isn't laid twice where a stroke crosses itself.
+pub fn Shape.spans(self, y: F64) -> List<Span> {
+  var pieces = match @outline {
+    :stroke(radius) => stroke_spans(@points, radius, y)
+    :polygon => polygon_spans(@points, y)
   }
+
+  // This also drops the NaNs of a shape that was scaled beyond what a float can hold.
+  pieces.retain(piece => piece.from < piece.to)
+  pieces.sort_by(piece => piece.from)
+  var spans = List<Span>()
+  for piece in pieces {
+    if edit spans.last() is some(last) and piece.from <= last.to {
+      last.to = max(last.to, piece.to)
+    } else {
+      spans.push(piece)
+    }
+  }
+
+  spans
 }
 
-fn is_near_path(path: Points, point: Point, radius: F64) -> Bool {
-  var from = path[0]
+fn stroke_spans(path: Points, radius: F64, y: F64) -> List<Span> {
+  var spans = List<Span>(), from = path[0]
   for to in path {
-    along = to - from
-    length_squared = along.length_squared()
-    fraction = if length_squared > 0 { (point - from).dot(along) / length_squared } else { 0.0 }
-    nearest = from.mix(to, fraction.clamp(0, 1))
-    if (point - nearest).length_squared() <= radius * radius { return true }
+    if min(from.y, to.y) - radius <= y <= max(from.y, to.y) + radius {
+      spans.push(segment_span(from, to, radius, y))
+    }
+
     from = to
   }
 
-  false
+  spans
 }
 
-fn is_inside_polygon(corners: Points, point: Point) -> Bool {
-  var from = corners[corners.size - 1], is_inside = false
+// A stroke's segment is convex, so its span runs between the outermost points at which the line
+// meets its round ends and its straight sides.
+fn segment_span(from: Point, to: Point, radius: F64, y: F64) -> Span {
+  var span = Span { from: F64.infinity(), to: -F64.infinity() }
+  for end in [from, to] {
+    rise = (y - end.y).abs()
+    if rise <= radius {
+      half_chord = ((radius - rise) * (radius + rise)).sqrt()
+      span.include(end.x - half_chord)
+      span.include(end.x + half_chord)
+    }
+  }
+
+  aside = (to - from).normalize_or_zero().perpendicular().scale(radius)
+  if crossing(from + aside, to + aside, y) is some(x) { span.include(x) }
+  if crossing(from - aside, to - aside, y) is some(x) { span.include(x) }
+  span
+}
+
+fn Span.include(edit self, x: F64) {
+  @from = min(@from, x)
+  @to = max(@to, x)
+}
+
+fn polygon_spans(corners: Points, y: F64) -> List<Span> {
+  var crossings = List<F64>(), from = corners[corners.size - 1]
   for to in corners {
-    if (from.y <= point.y) != (to.y <= point.y) {
-      crossing = from.x + (point.y - from.y) / (to.y - from.y) * (to.x - from.x)
-      if point.x < crossing { is_inside = not is_inside }
-    }
-
+    if crossing(from, to, y) is some(x) { crossings.push(x) }
     from = to
   }
 
-  is_inside
+  // A closed path crosses a line an even number of times.
+  crossings.sort()
+  crossings.chunks(2).map(pair => Span { from: pair[0], to: pair[1] })
 }
 
-// Paints shapes, from the bottom one up, over a row of samples that starts at `first` and moves
-// right by `step` each time.
-pub fn paint_row(shapes: [Shape], first: Point, step: F64, edit samples: [Light]) {
-  for shape in shapes {
-    if not (shape.low.y <= first.y <= shape.high.y) { continue }
-    start = ((shape.low.x - first.x) / step).to_int_clamped(0, samples.size)
-    end = ((shape.high.x - first.x) / step + 2).to_int_clamped(0, samples.size)
-    for at in start..end {
-      if shape.contains(vec2(first.x + F64(at) * step, first.y)) {
-        samples[at] = shape.paint.over(samples[at])
-      }
-    }
-  }
+// Returns the x at which a side crosses the level line at `y`. Its lower end doesn't count.
+fn crossing(from: Point, to: Point, y: F64) -> F64? {
+  if (from.y <= y) == (to.y <= y) { return none }
+  from.x + (y - from.y) / (to.y - from.y) * (to.x - from.x)
 }

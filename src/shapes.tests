@@ -1,3 +1,5 @@
+import ./scanline
+
 const ink = Paint { color: color.black.light() }
 const eraser = Paint { color: color.white.light() }
 
@@ -5,11 +7,13 @@ fn shape(outline: Outline, corners: [(Int, Int)], paint: Paint = ink) -> Shape {
   Shape(outline, corners.map(((x, y)) => vec2(F64(x), F64(y))), paint)
 }
 
-// Draws the square from (0, 0) to (6, 6), with one sample in each square millimeter.
+// Draws the square from (0, 0) to (6, 6), by the middle of each square millimeter.
 fn sketch(shapes: [Shape]) -> Text {
   rows = List.filled_by(6, row => {
-    var samples = List.filled(6, color.white.light())
-    paint_row(shapes, vec2(0.5, F64(row) + 0.5), 1, edit samples)
+    samples = List.filled_by(6, column => {
+      scanline.averages(shapes, vec2(F64(column) + 0.5, F64(row) + 0.5), 1e-6, 1)[0]
+    })
+
     samples.map(sample => if sample.pixel() == color.white { "." } else { "#" }).join("")
   })
 
