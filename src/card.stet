@@ -20,6 +20,9 @@ pub type Card {
   // The strips are cut for this card's plastic, printer and poses.
   claim @strips.pitch == @spacing.pitch(@dpi) and @strips.poses == @poses.size
 
+  // It has as many whole ribs as its width has room for, and at least one.
+  claim @ribs >= 1 and @spacing.fits(@ribs, @width) and not @spacing.fits(@ribs + 1, @width)
+
 // The printer can't give each pose a column under every rib.
 pub data Refusal { spacing: Spacing, dpi: Dpi, poses: PoseCount, most_poses: Int }
 
@@ -31,7 +34,17 @@ pub fn Refusal.explanation(self) -> Text {
     + "That takes {needed_dpi} dpi or more"
 }
 
+// Whether a rib is narrower than one dot for each pose.
+spec fn is_too_coarse(spacing: Spacing, dpi: Int, poses: Int) -> Bool {
+  match spacing.unit {
+    :lpi => dpi * 1_000_000 < poses * spacing.amount.units
+    :mm => dpi * spacing.amount.units < poses * 25_400_000
+  }
+}
+
 pub fn strips_for(spacing: Spacing, dpi: Dpi, poses: PoseCount) -> Strips {
+  claim fails == is_too_coarse(spacing, dpi, poses)
+
   Strips(spacing.pitch(dpi), poses) catch coarse {
     fail Refusal { spacing, dpi, poses, most_poses: coarse.most_poses }
   }
@@ -68,6 +81,19 @@ pub fn Card.read(text: Str) -> Card {
 }
 
 fn Card.new(settings: Settings, take poses: List<Drawing>) -> Card {
+  // The card has the size, spacing and printer that were given, and its poses in their order.
+  claim if succeeds {
+    settings.size == (result.width, result.height)
+      and settings.spacing == result.spacing
+      and settings.dpi == result.dpi
+      and identical(result.poses, old poses)
+  }
+
+  // A job is only refused if its printer is too coarse, and no such job is accepted.
+  claim if settings.spacing is some(given) and settings.dpi is some(printer) {
+    if is_too_coarse(given, printer, (old poses).size) { fails } else { never (fails Refusal) }
+  }
+
   (width, height) = settings.size else fail missing("size 100 70")
   spacing = settings.spacing else fail missing("ribs 40 lpi")
   dpi = settings.dpi else fail missing("printer 600 dpi")

@@ -32,8 +32,18 @@ pub fn Spacing.pitch(self, dpi: Dpi) -> Pitch {
   }
 }
 
+// Whether this many ribs, side by side, are no wider than `width`.
+pub spec fn Spacing.fits(self, ribs: Int, width: Side) -> Bool {
+  match @unit {
+    :lpi => ribs * 25_400_000 * 1_000_000 <= width.units * @amount.units
+    :mm => ribs * @amount.units <= width.units
+  }
+}
+
 // Returns how many whole ribs fit in a width.
 pub fn Spacing.ribs_across(self, width: Side) -> Int {
+  claim @fits(result, width) and not @fits(result + 1, width)
+
   match @unit {
     :lpi => width.units * @amount.units / (units_in_inch * units_in_one)
     :mm => width.units / @amount.units
@@ -54,6 +64,18 @@ pub fn Pitch.columns_per_rib(self) -> F64 { F64(@columns) / F64(@ribs) }
 pub fn to_float(number: Exact) -> F64 { F64(number.units) / F64(units_in_one) }
 
 // Returns how many printer dots it takes to cover a length.
-pub fn dots_along(length: Side, dpi: Dpi) -> Int { (length.units * dpi).ceil_div(units_in_inch) }
+pub fn dots_along(length: Side, dpi: Dpi) -> Int {
+  claim (result - 1) * 25_400_000 < length.units * dpi <= result * 25_400_000
+
+  (length.units * dpi).ceil_div(units_in_inch)
+}
 
 pub fn dot_millimeters(dpi: Dpi) -> F64 { 25.4 / F64(dpi) }
+
+// Ribs that fit in a width also fit when both are measured in columns.
+pub proof fn fits_in_columns(spacing: Spacing, dpi: Dpi, ribs: Int, width: Side) {
+  require spacing.fits(ribs, width)
+
+  spec pitch = spacing.pitch(dpi)
+  claim ribs * pitch.columns * 25_400_000 <= width.units * dpi * pitch.ribs
+}

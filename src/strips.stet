@@ -88,3 +88,28 @@ pub proof fn one_owner_each(strips: Strips, column: Int, one: Owner, other: Owne
 
   claim one == other
 }
+
+pub proof fn center_is_under_rib(strips: Strips, column: Int, owner: Owner, ribs: Int) {
+  require strips.covers(owner.rib, owner.pose, column), owner.rib < ribs
+
+  claim (2 * column + 1) * strips.pitch.ribs < 2 * ribs * strips.pitch.columns
+}
+
+// A strip's first column begins within half a column of its ideal edge.
+pub proof fn edge_is_near(strips: Strips, column: Int, left: Owner, right: Owner) {
+  require strips.covers(left.rib, left.pose, column - 1),
+    strips.covers(right.rib, right.pose, column)
+  require left != right
+
+  spec strip = (right.rib + 1) * strips.poses - 1 - right.pose
+  claim is_within_half(column, strip * strips.pitch.columns, strips.poses * strips.pitch.ribs)
+
+  if strips.covers(right.rib, right.pose, column - 1) {
+    one_owner_each(strips, column - 1, left, right)
+  }
+}
+
+// Whether a whole number is within a half of a fraction.
+pub spec fn is_within_half(whole: Int, numerator: Int, denominator: Int) -> Bool {
+  (2 * whole - 1) * denominator <= 2 * numerator <= (2 * whole + 1) * denominator
+}
