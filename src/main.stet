@@ -15,6 +15,19 @@ import ./spacing { Amount }
 import ./viewer { Tilt }
 import ./words { Mistake }
 
+// The only way that a file is written is by the call that saves all of it or none.
+claim never uses files except [files.read, io.save_or_print]
+
+// Nothing is saved until a card has been accepted.
+claim before io.save_or_print(_, _) { Card.read returned _ }
+
+// Nothing is saved until the output has been found to be another file than the card that was read.
+claim before io.save_or_print(out, _) {
+  every io.read_text(card_path, _) returned _ {
+    out is some(out_path) and io.is_same_file(card_path, out_path) returned false
+  }
+}
+
 // Interlaces a card's poses for a sheet of ribbed plastic, and shows what each eye will see.
 type Command =
   | report(card: cli.File)                   // describe the job

@@ -1,6 +1,6 @@
 // These tests run the real main on a simulated machine.
 import server/scenarios {
-  CommandResult, check_all_or_nothing, read_file, read_file_bytes, run_command,
+  CommandResult, check_all_or_nothing, read_file, read_file_bytes, run_command, write_file,
 }
 import ./samples { traffic_light }
 
@@ -79,6 +79,20 @@ test "a refused job writes nothing" (saver: Saver) with scenarios {
   })
 }
 
+test "a card that's too coarse for a band leaves an earlier picture alone" with scenarios {
+  with_cards(() => {
+    write_file("card", traffic_light.replace("600 dpi", "120 dpi"))
+    write_file("out", "an earlier picture")
+    expect run_command("calibrate card -o out --bands 3 --step 21") == CommandResult {
+      exit_code: 1,
+      stderr: "ribbed: refused: at 120 dpi, a rib of 61 lpi has room for 1 pose, and not 2. "
+        + "That takes 122 dpi or more\n",
+    }
+
+    expect read_file("out") == "an earlier picture"
+  })
+}
+
 test "the card file isn't overwritten" (saver: Saver) with scenarios {
   with_cards(() => {
     expect run_command("{saver.name} card -o ./card")
@@ -96,6 +110,21 @@ test "a picture that can't be saved is reported" with scenarios {
 
 test "whatever fails, there's a whole print or none" with scenarios {
   with_cards(() => check_all_or_nothing("print card -o out"))
+}
+
+test "whatever fails, an earlier picture is kept or replaced whole" with scenarios {
+  with_cards(() => {
+    write_file("card", traffic_light.replace("600 dpi", "120 dpi").replace("25.4", "2"))
+    write_file("out", "an earlier picture")
+    check_all_or_nothing(
+      each(
+        "print card -o out",
+        "preview card -o out --size 16 --tilt 0",
+        "calibrate card -o out --bands 1",
+        "rays card -o out",
+      )
+    )
+  })
 }
 
 test "the calibration sheet takes a step and a number of bands" with scenarios {

@@ -54,6 +54,17 @@ expect_exit 1 "$PROGRAM" print coarse -o coarse.ppm
 expect_text err 'That takes 321 dpi or more'
 [ ! -e coarse.ppm ]
 
+# Other names for the card file.
+cp card original
+ln card hard
+ln -s card soft
+for name in hard soft "$PWD/card"; do
+  expect_exit 2 "$PROGRAM" print card -o "$name"
+  expect_text err 'the output would overwrite the card file'
+done
+expect_exit 2 sh -c '"$0" rays card -o /dev/stdout >> card' "$PROGRAM"
+cmp card original
+
 expect_exit 2 "$PROGRAM" report missing
 expect_text err 'no such file or folder'
 
