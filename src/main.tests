@@ -2,6 +2,8 @@
 import server/scenarios {
   CommandResult, check_all_or_nothing, read_file, read_file_bytes, run_command, write_file,
 }
+import ./color { Pixel }
+import ./pictures { Picture }
 import ./samples { traffic_light }
 
 fn with_cards(scene: fn()) {
@@ -67,6 +69,115 @@ test "the print is saved with its size" with scenarios {
 
     expect read_file_bytes("out") == expected
   })
+}
+
+// Runs a command on a card, and returns the picture that it saves.
+fn picture_from(card: Str, command: Str, options: Str = "") -> Picture {
+  write_file("card", card)
+  expect run_command("{command} card -o out {options}".trim()).exit_code == 0
+  Picture.read(read_file_bytes("out") else panic("it was saved"))
+}
+
+// A card that's two dots high. Each pose has its own red, and a green mark that fills one rib. On
+// the top row the marks count in from the right edge, and on the bottom one from the left.
+data MarkedCard { width_tenths: Int, millionths: Int, is_lpi: Bool, dpi: Int, poses: Int }
+
+// Returns a rib's width in millimeters, as a fraction.
+fn MarkedCard.rib_width(self) -> (Int, Int) {
+  if @is_lpi { (25_400_000, @millionths) } else { (@millionths, 1_000_000) }
+}
+
+fn MarkedCard.ribs(self) -> Int { @width_tenths * @rib_width().1 / (10 * @rib_width().0) }
+
+fn MarkedCard.marked_rib(self, pose: Int, row: Int) -> Int {
+  if row == 0 { @ribs() - 1 - pose } else { pose }
+}
+
+fn MarkedCard.file(self) -> Text {
+  width = F64(@width_tenths) / 10
+  rib = F64(@rib_width().0) / F64(@rib_width().1)
+  row_height = 25.0 / F64(@dpi)
+  var file = """
+    size {width} {(2 * row_height).to_fixed(6)}
+    ribs {(F64(@millionths) / 1e6).to_fixed(6)} {if @is_lpi { "lpi" } else { "mm" }}
+    printer {@dpi} dpi
+    lens radius {rib} thickness {3 * rib} index 1.5
+    viewer distance 2000 eyes 63
+
+    """
+  for pose in 0..@poses {
+    file += "pose {pose}\nrect #{(20 * pose).hex(2)}0000 0 0 2000 2000\n"
+    for row in 0..2 {
+      left = width / 2 + (F64(@marked_rib(pose, row)) - F64(@ribs()) / 2) * rib
+      file += "rect #{(20 * pose).hex(2)}ff00 {left} {F64(row) * row_height} {rib} {row_height}\n"
+    }
+  }
+
+  file
+}
+
+// The model walks along the row, and moves to the next strip whenever a dot's center passes an
+// edge. Its lengths are millimeters times a common denominator.
+fn MarkedCard.model_row(self, row: Int) -> List<Pixel> {
+  dot = 254 * @rib_width().1 * @poses
+  strip = 10 * @rib_width().0 * @dpi
+  var pixels = List<Pixel>(), edge: i128 = 0
+  for rib in 0..@ribs() {
+    for pose in reverse 0..@poses {
+      edge += strip
+      green: u8 = if rib == @marked_rib(pose, row) { 255 } else { 0 }
+      while i128(pixels.size) * dot + dot / 2 < edge {
+        pixels.push(Pixel { red: u8(20 * pose), green, blue: 0 })
+      }
+    }
+  }
+
+  pixels
+}
+
+fn expect_marked_print(card: MarkedCard) {
+  print = picture_from(card.file(), "print")
+  expect print.height() == 2
+  for y, row in print.rows {
+    model = card.model_row(y)
+    expect row.size == model.size
+    for x in 0..row.size { expect (x, row[x]) == (x, model[x]) }
+  }
+}
+
+test "every dot of a wide print with an awkward spacing is right" with scenarios {
+  card = each(
+    MarkedCard { width_tenths: 20_000, millionths: 40_070_000, is_lpi: true, dpi: 600, poses: 8 },
+    MarkedCard { width_tenths: 19_995, millionths: 633_700, is_lpi: false, dpi: 300, poses: 5 },
+
+    // A strip here is only 1.00002 columns wide.
+    MarkedCard { width_tenths: 12_345, millionths: 75_123_457, is_lpi: true, dpi: 601, poses: 8 },
+  )
+  with_cards(() => expect_marked_print(card))
+}
+
+type WidthTenths = Int where 20 <= it <= 3000
+type Percent = Int where 0 <= it <= 100
+type Millionths = Int where 0 <= it <= 999_999
+type Poses = Int where 1 <= it <= 12
+
+test "every dot of a print is right" (
+  width_tenths: WidthTenths,
+  coarse: Percent,
+  fine: Millionths,
+  is_lpi: Bool,
+  poses: Poses,
+  spare_dpi: u8,
+) with scenarios {
+  millionths = if is_lpi { (15 + coarse) * 1_000_000 + fine } else { 200_000 + fine }
+  least_dpi = if is_lpi {
+    (poses * millionths).ceil_div(1_000_000)
+  } else {
+    (poses * 25_400_000).ceil_div(millionths)
+  }
+
+  card = MarkedCard { width_tenths, millionths, is_lpi, dpi: least_dpi + spare_dpi, poses }
+  with_cards(() => expect_marked_print(card))
 }
 
 // The commands that save a picture.

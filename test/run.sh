@@ -49,6 +49,19 @@ expect_text err '787266 x 100 dots'
 [ "$bytes" -eq $((18 + 3 * 787266 * 100)) ]
 expect_exit 0 "$PROGRAM" preview wide -o wide.ppm
 
+# The same print's far edge. Its last rib is from 1999.193508 mm on the card, and 787,016.2 columns.
+sed '/^color/,$d' wide > edge
+cat >> edge <<END
+pose first
+  rect #ff0000 0 0 2000 1
+  rect #0000ff 1999.193508 0 1 1
+pose second
+  rect #00ff00 0 0 2000 1
+END
+runs=$("$PROGRAM" print edge -o /dev/stdout 2> err | tail -c $((3 * 376)) |
+  od -An -v -tx1 | tr -d ' \n' | fold -w 6 | uniq -c | tr -s ' \n' ' ')
+[ "$runs" = ' 1 00ff00 125 ff0000 125 00ff00 125 0000ff ' ] || { echo "the far edge: $runs"; exit 1; }
+
 sed 's/1200 dpi/300 dpi/' card > coarse
 expect_exit 1 "$PROGRAM" print coarse -o coarse.ppm
 expect_text err 'That takes 321 dpi or more'
