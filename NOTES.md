@@ -1,9 +1,11 @@
 # Notes
 
 ## Open questions about the spec
-- **Which spacing is the true one?** From arm's length, the print has to repeat about 0.15% more widely than a microscope would measure the ribs, or the poses wipe across the card. The card's `ribs` line is taken to be what the calibration sheet reads from the viewer's seat. The print repeats at exactly that spacing, and the simulation narrows the plastic to match.
+- **Which spacing is the true one?** From arm's length, the print has to repeat about 0.15% more widely than a microscope would measure the ribs, or the poses wipe across the card. The card's `ribs` line is taken to be what the calibration sheet reads from the viewer's seat. The print repeats at exactly that spacing, and the simulation narrows the plastic to match. That narrowing is for a straight look, so on a card that's nearly as wide as it's far away, `calibrate --through` can favor the next band.
 - **What of a rib that the card's edge cuts?** It couldn't hold every pose, so the print is trimmed to whole ribs, equally on both sides.
 - **What of a rib that is just too narrow?** With 7.999 columns to a rib and 8 poses, only one rib in a thousand comes up short, and a small card might not reach it. The job is refused all the same, so that the answer doesn't depend on the card's width.
+- **May the calibration sheet have gray columns?** "Every column belongs to exactly one pose" is taken to be about the print. With only black and white, bands near a whole number of columns to a rib came out alike, which broke rule 6. So a column that a band's edge runs through is gray.
+- **Should a sheet be refused if it's too fine to read?** The printer's dots can make the next band look as even as the right one if a `--step` slips less than a column across the card, if the card has under 100 columns, or if a rib has under about 2.3 columns. Such a sheet is still written, since it narrows the spacing down, but rule 6 isn't exact for it.
 
 ## Rules that must always hold
 1. Strips never drift. However far across the sheet, each one is within half a printer column of where the rib spacing puts it.
@@ -24,8 +26,8 @@
 - The tilts in the report and the default preview put each pose in front of the left eye, to a tenth of a degree. A pose that needs more than 60 degrees gets 60.
 - Ghosts are the share of an eye's rays, over the whole card, that miss the pose it sees most of.
 - Every command refuses a card that the printer can't do, even one that wouldn't print its poses.
-- A calibration band is two poses, so the sheet is refused if any band has under two columns to a rib.
-- The calibration sheet's default step is the largest of 1, 2 or 5 times a power of ten that slips at most a fifth of a rib across the card, or across 100 ribs if the card has fewer.
+- A calibration band is half white and half black under each rib, so the sheet is refused if any band has under two columns to a rib.
+- The calibration sheet's default step is the largest of 1, 2 or 5 times a power of ten that slips at most a fifth of a rib across the card, or across 100 ribs if the card has fewer. If that slips less than a column, it's the smallest such step that slips one across the card, or across 100 columns if the card has fewer.
 - A lens's radius is at least half a rib's width, its thickness is more than its grooves' depth, and its index is above 1 and at most 4.
 - The viewer's distance is at least the card's width, and at least twice the gap between the eyes.
 - `--through` is in the card's unit, and within a factor of 2 of its spacing.

@@ -1,12 +1,12 @@
 // The sheet for measuring the plastic's true spacing.
 //
-// Each band is a black pose and a white one, interlaced for a slightly different spacing. Through
+// Each band is half white and half black under every rib, at a slightly different spacing. Through
 // the plastic, the band that matches turns black all at once, and the others break into bars.
 import ./card { Card, strips_for }
 import ./color { Pixel }
 import ./font
 import ./raster { Raster }
-import ./spacing { Amount, Exact, Spacing }
+import ./spacing { Amount, Exact, Spacing, Term }
 import ./strips { Strips }
 
 pub type BandCount = Int where 1 <= it <= 1000
@@ -17,7 +17,9 @@ const band_height = 13
 const band_gap = 2
 const label_padding = 3
 
-data Band { label: Text, strips: Strips }
+type Band { label: Text, strips: Strips }
+  // Each half of a rib is at least a column wide, so no column has two edges in it.
+  claim @strips.poses == 2
 
 // The labels are in a margin on the left, and the bands are about as wide as the card.
 pub type Calibration {
@@ -31,17 +33,20 @@ pub type Calibration {
 // The steps lead to a spacing that's zero or less, or too large.
 pub data StepTooLarge {}
 
-// Returns a round step that slips by at most a fifth of a rib across the card.
+// In the units of an Exact, from the smallest up.
+const round_steps: List<Int> = List.filled_by(27, at => [1, 2, 5][at % 3] * 10.pow(at / 3))
+
+// Returns a round step that slips by at most a fifth of a rib across the card, unless that's less
+// than a column. The printer's own dots would then decide which band looks the most even.
 pub fn default_step(card: Card) -> Amount {
-  most = card.spacing.amount.units / (5 * max(card.ribs, 100))
-  var step = 1
-  for power in 0..9 {
-    for digit in [1, 2, 5] {
-      if digit * 10.pow(power) <= most { step = digit * 10.pow(power) }
-    }
+  amount = card.spacing.amount.units
+  columns = card.ribs * card.strips.pitch.columns / card.strips.pitch.ribs
+  wanted = round_steps.last_where(step => step * 5 * max(card.ribs, 100) <= amount) else 1
+  finest = round_steps.first_where(step => step * max(columns, 100) >= amount) else {
+    panic("the steps go past a hundredth of any spacing")
   }
 
-  Exact.units(step)
+  Exact.units(max(wanted, finest))
 }
 
 // The middle band has the card's own spacing.
@@ -85,20 +90,42 @@ pub Calibration is Raster {
       @scale,
       color.black,
     )
-    for column in @margin..row.size {
-      if is_black(band.strips, column - @middle) { row[column] = color.black }
-    }
+    for column in @margin..row.size { row[column] = band.shade(column - @middle) }
 
     row
   }
 }
 
+// A column that an edge runs through is gray. If it were rounded to black or white, a band whose
+// ribs are close to a whole number of columns would be printed just like its neighbors.
+fn Band.shade(self, from_middle: Int) -> Pixel {
+  white = @white_parts(from_middle)
+  parts = 2 * @strips.pitch.ribs
+  if white == 0 { return color.black }
+  if white == parts { return color.white }
+  color.gray(F64(white) / F64(parts))
+}
+
+// Returns how much of a column is white, in parts of which a column has `2 * pitch.ribs`, and so
+// half a rib has `pitch.columns`.
+//
 // Every band has a rib's edge in the middle of the sheet, so they all flip together there, and a
-// wrong one slips both ways. The right half of each rib is black.
-fn is_black(strips: Strips, from_middle: Int) -> Bool {
-  if from_middle >= 0 {
-    strips.owner(from_middle).pose == 0
-  } else {
-    strips.owner(-1 - from_middle).pose == 1
-  }
+// wrong one slips both ways. The left half of each rib is white.
+fn Band.white_parts(self, from_middle: Int) -> Int {
+  // However far it is from the middle, a column has just the white of the ideal band above it.
+  spec pitch = @strips.pitch
+  claim result
+    == white_up_to(2 * (from_middle + 1) * pitch.ribs, pitch.columns)
+      - white_up_to(2 * from_middle * pitch.ribs, pitch.columns)
+
+  half_rib = @strips.pitch.columns
+  parts = 2 * @strips.pitch.ribs
+  start = Int((i128(from_middle) * parts).floor_mod(2 * half_rib))
+  if start < half_rib { min(half_rib - start, parts) } else { max(start + parts - 2 * half_rib, 0) }
+}
+
+// Returns the length of white from the middle of an ideal band to `x`, which is negative on the
+// left.
+spec fn white_up_to(x: Int, half_rib: Term) -> Int {
+  x.floor_div(2 * half_rib) * half_rib + min(x.floor_mod(2 * half_rib), half_rib)
 }

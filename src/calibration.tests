@@ -1,5 +1,5 @@
 import ./card { Refusal }
-import ./rig { Rig, rays_per_rib }
+import ./rig { Glimpse, Rig, rays_per_rib }
 import ./lens { Plastic }
 import ./samples { initials, traffic_light }
 import ./viewer { Eye }
@@ -8,12 +8,26 @@ fn postcard(ribs: Str = "40 lpi") -> Card {
   Card.read(traffic_light.replace("25.4", "100").replace("40 lpi", ribs))
 }
 
+fn two_pose_card(width: Str, ribs: Str, dpi: Int) -> Card {
+  text = traffic_light.replace("pose blue", "layer blue").replace("600 dpi", "{dpi} dpi")
+  Card.read(text.replace("25.4", width).replace("40 lpi", ribs))
+}
+
 fn Calibration.band_row(self, band: Int) -> List<Pixel> {
   @row(band * (band_height + band_gap) * @scale)
 }
 
 expect default_step(postcard()) == 0.05
 expect default_step(postcard("0.635 mm")) == 0.0005
+
+test "the default step slips by at least a column across the card" {
+  // The card has 471 columns, so 0.05 would slip by 0.59 of one.
+  expect default_step(two_pose_card("100", "40 lpi", 120)) == 0.1
+  expect default_step(two_pose_card("100", "0.635 mm", 120)) == 0.002
+
+  // A card of 3 columns counts as 100, or the bands would go below zero.
+  expect default_step(two_pose_card("0.635", "40 lpi", 120)) == 0.5
+}
 
 test "the labels step either way from the card's spacing" {
   expect Calibration(postcard(), 5, 0.05).bands.map(band => band.label)
@@ -26,6 +40,14 @@ test "a band repeats at its own spacing, through the middle of the sheet" {
   sheet = Calibration(postcard(), 3, 10)
   around_middle = initials(sheet.band_row(2)[sheet.middle - 24..sheet.middle + 24])
   expect around_middle == "wwwwwwkkkkkk".repeat(4)
+}
+
+// 7.5 columns of white leave half of the eighth, which sRGB writes as 188.
+test "a column that's half white is gray, on both sides of the middle" {
+  sheet = Calibration(postcard(), 1, 1)
+  rib = List.filled(7, 255) + [188] + List.filled(7, 0)
+  expect sheet.band_row(0)[sheet.middle - 15..sheet.middle + 15].map(dot => Int(dot.red))
+    == rib + rib
 }
 
 test "bands that can't be printed are refused" {
@@ -61,11 +83,84 @@ test "only the band that's labeled with the plastic's spacing looks even" {
   }
 }
 
+// An eye blurs this many ribs together, which is about 5 mm.
+const ribs_in_patch = 8
+
+// Returns the light in each patch of a row of ribs.
+fn patches(ribs: [List<Glimpse>], row: [Pixel]) -> List<F64> {
+  List.filled_by(ribs.size / ribs_in_patch, patch => {
+    ribs[patch * ribs_in_patch..][..ribs_in_patch].sum(rib => rib.sum(glimpse => {
+      row[glimpse.column else panic("it's on the sheet")].light().green * F64(glimpse.rays)
+    }))
+  })
+}
+
+// Returns the label of the band that's the most even as the sheet is tilted through one whole turn
+// from black to white and back. No other band may be as even.
+fn evenest_label(card: Card, sheet: Calibration, plastic: Plastic) -> Text {
+  rig = Rig(card, sheet.ribs, sheet.width(), plastic)
+  rows = List.filled_by(sheet.bands.size, band => sheet.band_row(band))
+  first_rib = sheet.ribs * sheet.margin / sheet.width() + 3
+  var variances = List.filled(rows.size, 0.0)
+
+  // On a narrow card, the next band slips by so little that it takes fine steps to see it.
+  tilts = if card.ribs < 100 { 84 } else { 28 }
+  for step in 0..tilts {
+    tilt = 42 * F64(step) / F64(tilts) - 17
+    ribs = List.filled_by(rig.ribs - 3 - first_rib, at => rig.look(first_rib + at, :left, tilt))
+    for band, row in rows {
+      lights = patches(ribs, row)
+      mean = lights.sum() / F64(lights.size)
+      variances[band] += lights.sum(light => (light - mean).powi(2))
+    }
+  }
+
+  best = variances.find_min_by(variance => variance) else panic("a sheet has bands")
+  expect variances.count(variance => variance <= variances[best]) == 1
+  sheet.bands[best].label
+}
+
+fn expect_each_spacing_is_found(card: Card) {
+  sheet = Calibration(card, 5, default_step(card))
+  for band in sheet.bands {
+    amount = Exact.read(band.label) else panic("a label is a number")
+    expect evenest_label(card, sheet, card.other_plastic(amount)) == band.label
+  }
+}
+
+// The hardest printers have a small, whole number of columns to a rib. At 160 dpi, the edges in
+// three of these bands are all nearest to the same columns.
+test "at the default step, the evenest band has the plastic's spacing" {
+  set_time_limit(120s)
+  (ribs, dpi) = each(
+    ("40 lpi", 92),
+    ("40 lpi", 100),
+    ("40 lpi", 120),
+    ("40 lpi", 160),
+    ("40 lpi", 200),
+    ("40 lpi", 600),
+    ("40.37 lpi", 130),
+    ("0.635 mm", 120),
+    ("0.635 mm", 160),
+    ("0.635 mm", 1200),
+    ("0.6173 mm", 300),
+  )
+  expect_each_spacing_is_found(two_pose_card("100", ribs, dpi))
+}
+
+test "a wide card can be measured from twice its width" {
+  expect_each_spacing_is_found(two_pose_card("200", "40 lpi", 360))
+}
+
+test "a card that's an inch wide can be measured" {
+  expect_each_spacing_is_found(two_pose_card("25.4", each("40 lpi", "0.635 mm"), each(120, 600)))
+}
+
 type Resolution = Int where 130 <= it <= 2400
 
 test "the labels fit beside the narrowest card" (dpi: Resolution) {
   card = Card.read(traffic_light.replace("25.4", "0.635").replace("600", "{dpi}"))
   sheet = Calibration(card, 11, default_step(card))
   expect sheet.row(3 * sheet.scale)[..sheet.margin].has(color.black)
-  expect sheet.row(sheet.height() - 1)[sheet.margin..].has(color.black)
+  expect sheet.row(sheet.height() - 1)[sheet.margin..].any(dot => dot.light().green < 0.5)
 }

@@ -35,6 +35,12 @@ pub fn Light.pixel(self) -> Pixel {
   Pixel { red: encode(@red), green: encode(@green), blue: encode(@blue) }
 }
 
+// Returns the gray that has this fraction of white's light.
+pub fn gray(light: F64) -> Pixel {
+  level = encode(light)
+  Pixel { red: level, green: level, blue: level }
+}
+
 // Adds a share of another light to this one.
 pub fn Light.add(edit self, other: Light, share: F64) {
   @red += other.red * share
