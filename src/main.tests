@@ -3,8 +3,9 @@ import server/scenarios {
   CommandResult, check_all_or_nothing, read_file, read_file_bytes, run_command, write_file,
 }
 import ./color { Pixel }
+import ./optics_model { expect_preview_of }
 import ./pictures { Picture }
-import ./samples { traffic_light }
+import ./samples { initials, traffic_light }
 
 fn with_cards(scene: fn()) {
   coarse = traffic_light.replace("600 dpi", "100 dpi")
@@ -258,6 +259,31 @@ test "the preview has a tilt for each pose, unless some are chosen" with scenari
     expect run_command("preview card -o out --size 100 --tilt -5") == CommandResult {}
     expect saved_picture_starts_with("P6\n236 54\n")
     expect run_command("preview card -o out --tilt {each("61", "nan")}").exit_code == 2
+  })
+}
+
+test "the saved preview plays the poses in order" with scenarios {
+  with_cards(() => {
+    preview = picture_from(traffic_light, "preview", "--size 100")
+    seen = [false, true].map(is_right_eye => {
+      initials(
+        List.filled_by(3, tilt => preview.view(is_right_eye, tilt, tilts: 3).from_middle(0, 0))
+      )
+    })
+
+    // As the report says, the right eye is a pose ahead, and has ghosts at the last two tilts.
+    expect seen == ["rgb", "g??"]
+  })
+}
+
+test "the saved preview shows what the plastic does to the saved print" with scenarios {
+  tilt = each(-60.0, -23.0, 0.0, 9.5, 41.0)
+  through = each(none, 1.9, 2.3)
+  with_cards(() => {
+    print = picture_from(optics_model.card, "print")
+    plastic = if through is some(spacing) { "--through {spacing}" } else { "" }
+    preview = picture_from(optics_model.card, "preview", "--size 160 --tilt {tilt} {plastic}")
+    expect_preview_of(print, preview, tilt, through else 2, size: 160)
   })
 }
 

@@ -19,3 +19,23 @@ pub fn Picture.read(file: [u8]) -> Picture {
 pub fn Picture.width(self) -> Int { @rows[0].size }
 
 pub fn Picture.height(self) -> Int { @rows.size }
+
+// A preview's views are 12 pixels from its edges and from each other, and have captions above.
+const gap = 12
+const caption_height = 20
+
+// Cuts one eye's view out of a preview that has its tilts one below another.
+pub fn Picture.view(self, is_right_eye: Bool, tilt: Int = 0, tilts: Int = 1) -> Picture {
+  width = (@width() - 3 * gap) / 2
+  shelf = (@height() - gap) / tilts
+  left = if is_right_eye { 2 * gap + width } else { gap }
+  rows = @rows[tilt * shelf + gap + caption_height..(tilt + 1) * shelf]
+  Picture { rows: rows.map(row => copy row[left..left + width]) }
+}
+
+// Returns the pixel that's this many pixels right of the middle, and below it.
+pub fn Picture.from_middle(self, right: F64, down: F64) -> Pixel {
+  x = (F64(@width()) / 2 + right).floor().to_int() else panic("that's a number")
+  y = (F64(@height()) / 2 + down).floor().to_int() else panic("that's a number")
+  @rows[y][x]
+}
