@@ -287,6 +287,99 @@ test "the saved preview shows what the plastic does to the saved print" with sce
   })
 }
 
+test "the saved calibration view shows what the plastic does to the saved sheet" with scenarios {
+  through = each(1.9, 2.0, 2.1)
+  with_cards(() => {
+    sheet = picture_from(optics_model.card, "calibrate", "--bands 3 --step 0.1")
+    view = picture_from(optics_model.card, "calibrate", "--bands 3 --step 0.1 --through {through}")
+    expect_preview_of(sheet, view, tilt: 0, spacing: through, size: 700)
+  })
+}
+
+// Returns which of a view's bands have the same light all the way along, right of the labels.
+fn even_bands(view: Picture, bands: Int) -> List<Bool> {
+  List.filled_by(bands, band => {
+    row = view.rows[(2 * band + 1) * view.height() / (2 * bands)]
+    lights = row[row.size / 4..row.size - 10].map(pixel => pixel.light().green)
+    lights.all(light => (light - lights[0]).abs() < 0.25)
+  })
+}
+
+test "in the saved view, only the plastic's band is even for both eyes" with scenarios {
+  (ribs, step, spacings) = each(
+    ("40 lpi", "0.1", ["39.9", "40", "40.1"]),
+    ("0.635 mm", "0.002", ["0.633", "0.635", "0.637"]),
+  )
+  band = each(0..3)
+  with_cards(() => {
+    card = traffic_light.replace("25.4", "100").replace("40 lpi", ribs)
+    seen = picture_from(card, "calibrate", "--bands 3 --step {step} --through {spacings[band]}")
+    left = even_bands(seen.view(is_right_eye: false), 3)
+    right = even_bands(seen.view(is_right_eye: true), 3)
+    for at in 0..3 { expect (left[at] and right[at]) == (at == band) }
+  })
+}
+
+// Between them, these have every digit.
+const labels = [
+  """
+    ####.  .###.  .....  .###.  ..##.  .###.
+    ....#  #...#  .....  #...#  .#...  #...#
+    ....#  ....#  .....  #...#  #....  #...#
+    .###.  ...#.  .....  .####  ####.  .###.
+    ....#  ..#..  .....  ....#  #...#  #...#
+    ....#  .#...  .##..  ...#.  #...#  #...#
+    ####.  #####  .##..  .##..  .###.  .###.
+    """,
+  """
+    ...#.  ..#..  .....  .###.  ####.  #####
+    ..##.  .##..  .....  #...#  ....#  ....#
+    .#.#.  ..#..  .....  ....#  ....#  ...#.
+    #..#.  ..#..  .....  ...#.  .###.  ..#..
+    #####  ..#..  .....  ..#..  ....#  .#...
+    ...#.  ..#..  .##..  .#...  ....#  .#...
+    ...#.  .###.  .##..  #####  ####.  .#...
+    """,
+  """
+    ...#.  .###.  .....  #####  .###.  ..##.
+    ..##.  #...#  .....  #....  #...#  .#...
+    .#.#.  #...#  .....  ####.  #...#  #....
+    #..#.  .####  .....  ....#  #...#  ####.
+    #####  ....#  .....  ....#  #...#  #...#
+    ...#.  ...#.  .##..  #...#  #...#  #...#
+    ...#.  .##..  .##..  .###.  .###.  .###.
+    """,
+]
+
+// At 200 dpi, a label's dot is 5 pixels. A band takes 15 dots, and its label is 3 from its corner.
+fn label_of(sheet: Picture, band: Int) -> Text {
+  lines = List.filled_by(7, y => {
+    row = sheet.rows[(15 * band + 3 + y) * 5]
+    letters = List.filled_by(6, at => initials(List.filled_by(5, x => row[(3 + 6 * at + x) * 5])))
+    letters.join("  ").replace("k", "#").replace("w", ".")
+  })
+
+  lines.join("\n")
+}
+
+test "each saved band repeats at the spacing that's written beside it" with scenarios {
+  with_cards(() => {
+    card =
+      traffic_light.replace("25.4", "400").replace("40 lpi", "41.237 lpi").replace("600", "200")
+    sheet = picture_from(card, "calibrate", "--bands 3 --step 8.269")
+    for band, lpi in [32.968, 41.237, 49.506] {
+      expect label_of(sheet, band) == labels[band]
+
+      // The margin is 42 of a label's dots, and a rib's white half begins in the sheet's middle.
+      for x in 42 * 5..sheet.width() {
+        points = List.filled_by(200, at => F64(x - sheet.width() / 2) + (F64(at) + 0.5) / 200)
+        white = F64(points.count(point => (point * lpi / 200).floor_mod(1) < 0.5)) / 200
+        expect (sheet.rows[(15 * band + 6) * 5][x].light().green - white).abs() < 0.01
+      }
+    }
+  })
+}
+
 test "either sheet can be seen through other plastic" with scenarios {
   with_cards(() => {
     command = each("preview card -o out --size 50", "calibrate card -o out --bands 1")
