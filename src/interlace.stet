@@ -37,7 +37,7 @@ pub Print is Raster {
 
   fn row(self, y: Int) -> List<Pixel> {
     // Each dot has the color of its own pose at its own rib, and nothing of any other pose.
-    claim result.size == @width()
+    claim result.size == @width() and result.size == @owners.size
     claim every column in 0..result.size {
       owner = @owners[column]
       result[column] == colors_by_rib(@card, @card.poses[owner.pose].shapes, @down(y))[owner.rib]

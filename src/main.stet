@@ -15,8 +15,8 @@ import ./spacing { Amount }
 import ./viewer { Tilt }
 import ./words { Mistake }
 
-// The only way that a file is written is by the call that saves all of it or none.
-claim never uses files except [files.read, io.save_or_print]
+// Files are only read and written by the calls that the next two claims name.
+claim never uses files except [io.read_text, io.is_same_file, io.save_or_print]
 
 // Nothing is saved until a card has been accepted.
 claim before io.save_or_print(_, _) { Card.read returned _ }
