@@ -23,6 +23,7 @@
 - A row of dots shows the drawing along the row's center, so a level line that's thinner than a dot can fall between two rows.
 - The paper is white. It shows where nothing is drawn, and through an outer rib at a steep tilt.
 - The print's height is rounded up to a whole dot.
+- The preview takes 3 samples across each pixel and 3 down, so at a small `--size` it can miss a line that's in the print.
 - The tilts in the report and the default preview put each pose in front of the left eye, to a tenth of a degree. A pose that needs more than 60 degrees gets 60.
 - Ghosts are the share of an eye's rays, over the whole card, that miss the pose it sees most of.
 - Every command refuses a card that the printer can't do, even one that wouldn't print its poses.

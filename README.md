@@ -61,17 +61,35 @@ Later shapes cover earlier ones. `use` draws a layer or a pose from above, and l
 Its options go in that order, and any can be left out. `turn` is in degrees, clockwise.
 
 ## What's proved, and what's tested
-Proved, for every spacing, printer and number of poses:
-- **Strips never drift.** A rib's width in columns is kept as an exact fraction, and each column is
-  assigned to the strip that its center is in.
-- **Every column belongs to exactly one pose,** and none under a rib is left out. As a row is laid
-  out, each column gets its own pose's color for its own rib.
-- **Every pose has a column under every rib.** A job is refused exactly when a rib is narrower than
-  one column for each pose.
+Proved, for every card:
+- **Strips never drift.** Each column of a print is in the strip that its center is in, so every edge
+  between strips is within half a dot of where the card's spacing and printer put it.
+- **The print has as many whole ribs as fit,** and is at most half a dot wider than the card.
+- **Every column belongs to exactly one pose,** and none under a rib is left out. In every row, each
+  dot has the color that was worked out for its own pose and rib. Working it out is only tested.
+- **Every pose has a column under every rib.** No card is accepted if its ribs are narrower than one
+  column for each pose, and no other card is refused as too coarse. That a good card isn't rejected
+  as a mistake is only tested.
+- **Nothing is saved** until a card has been accepted, and the output has been found to be another
+  file than the card's. Whether two names are one file is the system's answer, at that moment.
+- **A calibration band doesn't drift.** The share of white that's worked out for a column is exactly
+  that of the ideal band. Turning it into a gray, placing it and labeling the band are only tested.
 
-Only tested: reading the card file, counting the ribs that fit, working out a pose's colors, joining
-those steps up and saving the file. So are the calibration sheet and all of the optics, whose rays
-are compared with a second, slow tracer. Nothing has been compared with real plastic.
+The proofs begin once the card file's lines have been read, and end at the rows of dots. They don't
+rule out a crash: indexes and arithmetic that aren't proved safe are checked as the program runs.
+
+Only tested:
+- **Reading the card file,** and drawing its shapes. A rib's color is compared with the average of
+  2,000 points.
+- **The saved print.** Every dot is compared with a model, on cards up to 2 m wide with a mark under
+  one rib of each pose. The far edge is also checked at 10,000 dpi.
+- **The order of the poses, and all of the optics.** The saved `preview` and `calibrate --through`
+  are compared, rib by rib, with the saved sheets under a second, slow tracer.
+- **That the evenest band has the plastic's spacing,** in both units, at the default step, through a
+  sweep of tilts, and from 2.3 to 30 columns to a rib. NOTES.md says where it's less exact.
+- **That a failed run leaves no half picture,** with a kill, a power loss and a failing disk.
+
+Nothing has been compared with real plastic.
 
 The simulation bends each ray once, at a circular rib. It leaves out reflections, ink spread, color
 fringes and the slant of rays up or down the card, so a real card will ghost somewhat more.
