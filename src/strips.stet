@@ -103,10 +103,6 @@ pub proof fn edge_is_near(strips: Strips, column: Int, left: Owner, right: Owner
 
   spec strip = (right.rib + 1) * strips.poses - 1 - right.pose
   claim is_within_half(column, strip * strips.pitch.columns, strips.poses * strips.pitch.ribs)
-
-  if strips.covers(right.rib, right.pose, column - 1) {
-    one_owner_each(strips, column - 1, left, right)
-  }
 }
 
 // Whether a whole number is within a half of a fraction.
