@@ -68,3 +68,14 @@ test "a damaged file is read or explained" (position: u16, new_byte: u8?) {
     () => problem_with(bytes.utf8_lossy()).size,
   )
 }
+
+// Fails if reading the card takes more than a gigabyte.
+fn problem_within_memory(text: Str) -> Text {
+  tasks.isolated(limits: tasks.Limits { memory: 1 << 30 }, () => problem_with(text))
+}
+
+test "a long outline that's doubled again and again can't fill the memory" {
+  var text = traffic_light + "\nlayer 0\npolygon #000000{" 1 2".repeat(1000)}\n"
+  for level in 0..17 { text += "layer {level + 1}\nuse {level}\nuse {level}\n" }
+  expect problem_within_memory(text) == "the card's shapes have over 20 million points"
+}
