@@ -79,3 +79,12 @@ test "a long outline that's doubled again and again can't fill the memory" {
   for level in 0..17 { text += "layer {level + 1}\nuse {level}\nuse {level}\n" }
   expect problem_within_memory(text) == "the card's shapes have over 20 million points"
 }
+
+test "however a card repeats its shapes, it's turned down before it fills the memory" {
+  set_time_limit(120s)
+  points = " 1 2".repeat(each(3, 30, 30_000))
+  (shape, uses) = each(("polygon #000000", 2), ("line #000000 1", 2000))
+  var text = traffic_light + "\nlayer 0\n{shape}{points}\n"
+  for level in 0..30 { text += "layer {level + 1}\n" + "use {level}\n".repeat(uses) }
+  expect problem_within_memory(text).contains("million")
+}
