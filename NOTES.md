@@ -32,4 +32,4 @@
 - A lens's radius is at least half a rib's width, its thickness is more than its grooves' depth, and its index is above 1 and at most 4.
 - The viewer's distance is at least the card's width, and at least twice the gap between the eyes.
 - `--through` is in the card's unit, and within a factor of 2 of its spacing.
-- Limits: 2,000 mm a side, 10,000 dpi, a spacing up to 1,000, six decimal places in a size or a spacing, other numbers up to a million, a million poses, and a million shapes counting each `use`. A view is 16 to 4,000 pixels, and a sheet has up to 1,000 bands.
+- Limits: 2,000 mm a side, 10,000 dpi, a spacing up to 1,000, six decimal places in a size or a spacing, other numbers up to a million, a million poses, and a million shapes with 20 million points between them, counting each `use`. A view is 16 to 4,000 pixels, and a sheet has up to 1,000 bands.

@@ -4,16 +4,22 @@ import ./color { Paint }
 import ./shapes { Placement, Point, Shape }
 import ./words { Words }
 
-// Layers can use layers, so without this a few dozen lines could fill any memory.
+// Layers can use layers, so without these a few dozen lines could fill any memory.
 const max_shapes = 1_000_000
+const max_points = 20_000_000
 
 // A layer or a pose, with its shapes from the bottom one up.
 pub data Drawing { name: Text, is_pose: Bool, shapes: List<Shape> = [] }
 
 // New shapes go in the last of the drawings.
-pub type Artwork { colors: Map<Text, Paint>, drawings: List<Drawing>, shape_count: Int }
+pub type Artwork {
+  colors: Map<Text, Paint>,
+  drawings: List<Drawing>,
+  shape_count: Int = 0,
+  point_count: Int = 0,
+}
 
-pub fn Artwork.new() -> Artwork { Artwork { colors: Map(), drawings: [], shape_count: 0 } }
+pub fn Artwork.new() -> Artwork { Artwork { colors: Map(), drawings: [] } }
 
 pub fn Artwork.poses(self) -> List<Drawing> { @drawings.filter(drawing => drawing.is_pose) }
 
@@ -47,6 +53,11 @@ fn Artwork.add(edit self, take added: List<Shape>, words: Words) {
   if @drawings.is_empty() { fail words.mistake("a shape has to be in a layer or a pose") }
   @shape_count += added.size
   if @shape_count > max_shapes { fail words.mistake("the card has over a million shapes") }
+  @point_count += added.sum(shape => shape.points.size)
+  if @point_count > max_points {
+    fail words.mistake("the card's shapes have over 20 million points")
+  }
+
   @drawings[@drawings.size - 1].shapes.append(added)
 }
 

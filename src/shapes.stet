@@ -12,7 +12,7 @@ pub type Outline =
 // `low` and `high` are the corners of a box around it.
 pub type Shape {
   outline: Outline,
-  points: Points,
+  pub readonly points: Points,
   pub readonly paint: Paint,
   low: Point,
   high: Point,
