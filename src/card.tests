@@ -88,3 +88,16 @@ test "however a card repeats its shapes, it's turned down before it fills the me
   for level in 0..30 { text += "layer {level + 1}\n" + "use {level}\n".repeat(uses) }
   expect problem_within_memory(text).contains("million")
 }
+
+fn problem_within_time(text: Str) -> Text {
+  tasks.isolated(limits: tasks.Limits { cpu: :total(15s) }, () => problem_with(text))
+}
+
+// It would take minutes to compare each of these with all of those before it.
+const many = 200_000
+
+test "a card with many layers is read in good time" {
+  set_time_limit(120s)
+  layers = List.filled_by(many, at => "\nlayer {at}").join("")
+  expect problem_within_time(traffic_light + layers) == "no problem"
+}
