@@ -101,3 +101,15 @@ test "a card with many layers is read in good time" {
   layers = List.filled_by(many, at => "\nlayer {at}").join("")
   expect problem_within_time(traffic_light + layers) == "no problem"
 }
+
+test "no kind of line gets slower with the lines before it" {
+  set_time_limit(120s)
+  line = each(
+    "color N #000000\ncircle N 0 0 1",
+    "layer N\nlayer copy_N\nuse N",
+    "pose N\nuse red",
+    "use red",
+  )
+  lines = List.filled_by(many, at => "\n" + line.replace("N", "{at}")).join("")
+  expect problem_within_time(traffic_light + lines + "\nend") == "a line can't begin with 'end'"
+}
