@@ -15,11 +15,12 @@ pub data Drawing { name: Text, is_pose: Bool, shapes: List<Shape> = [] }
 pub type Artwork {
   colors: Map<Text, Paint>,
   drawings: List<Drawing>,
+  positions: Map<Text, Int>,  // Where each name is in `drawings`.
   shape_count: Int = 0,
   point_count: Int = 0,
 }
 
-pub fn Artwork.new() -> Artwork { Artwork { colors: Map(), drawings: [] } }
+pub fn Artwork.new() -> Artwork { Artwork { colors: Map(), drawings: [], positions: Map() } }
 
 pub fn Artwork.poses(self) -> List<Drawing> { @drawings.filter(drawing => drawing.is_pose) }
 
@@ -42,10 +43,11 @@ fn Artwork.define_color(edit self, edit words: Words) {
 
 fn Artwork.start_drawing(edit self, edit words: Words, is_pose: Bool) {
   name = words.name()
-  if @drawings.any(drawing => drawing.name == name) {
+  if @positions.has(name) {
     fail words.mistake("there's already a layer or pose named '{name}'")
   }
 
+  @positions[name] = @drawings.size
   @drawings.push(Drawing { name, is_pose })
 }
 
@@ -95,9 +97,10 @@ fn Artwork.read_shape(self, keyword: Str, edit words: Words) -> Shape {
 
 // Only a finished drawing can be used, so none can contain itself.
 fn Artwork.read_use(self, edit words: Words) -> List<Shape> {
-  finished = @drawings[..max(@drawings.size - 1, 0)]
-  used = words.next("a layer or pose from above", word => {
-    finished.find_where(drawing => drawing.name == word)
+  used = words.next<Int>("a layer or pose from above", word => {
+    position = try @positions.get(word)
+    is_finished = position < @drawings.size - 1
+    if is_finished { position } else { none }
   })
 
   var placement = Placement {}
@@ -105,7 +108,7 @@ fn Artwork.read_use(self, edit words: Words) -> List<Shape> {
   if words.eat("turn") { placement.degrees = words.number() }
   if words.eat("scale") { placement.scale = words.positive() }
   placement.is_mirrored = words.eat("mirror")
-  finished[used].shapes.map(shape => shape.placed(placement))
+  @drawings[used].shapes.map(shape => shape.placed(placement))
 }
 
 fn read_point(edit words: Words) -> Point { vec2(words.number(), words.number()) }
