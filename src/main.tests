@@ -205,6 +205,17 @@ test "a card that's too coarse for a band leaves an earlier picture alone" with 
   })
 }
 
+test "a refused calibration sheet names the printer that all of its bands need" with scenarios {
+  with_cards(() => {
+    write_file("card", traffic_light.replace("600", "80").replace("pose blue", "layer blue"))
+    expect run_command("calibrate card -o out") == CommandResult {
+      exit_code: 1,
+      stderr: "ribbed: refused: at 80 dpi, a rib of 42.5 lpi has room for 1 pose, and not 2. "
+        + "That takes 85 dpi or more\n",
+    }
+  })
+}
+
 test "the card file isn't overwritten" (saver: Saver) with scenarios {
   with_cards(() => {
     expect run_command("{saver.name} card -o ./card")
