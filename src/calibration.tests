@@ -164,3 +164,27 @@ test "the labels fit beside the narrowest card" (dpi: Resolution) {
   expect sheet.row(3 * sheet.scale)[..sheet.margin].has(color.black)
   expect sheet.row(sheet.height() - 1)[sheet.margin..].any(dot => dot.light().green < 0.5)
 }
+
+// Returns the resolution that a sheet's refusal asks for, or none if the sheet can be printed.
+fn advised_dpi(ribs: Str, dpi: Int, count: BandCount, step: Amount) -> Int? {
+  card = two_pose_card("10", ribs, dpi)
+  _ = Calibration(card, count, step) catch Refusal(refusal) {
+    return refusal.explanation().words().filter_map(word => word.to_int()).last()
+  }
+
+  none
+}
+
+type Few = Int where 1 <= it <= 20
+
+test "a refusal asks for the lowest resolution that prints the sheet" (count: Few, steps: Few) {
+  (ribs, units) = each(("40 lpi", 150_000), ("0.635 mm", 2000))
+  step = Exact.units(units * steps)
+  match advised_dpi(ribs, 80, count, step) {
+    some(dpi) => {
+      expect advised_dpi(ribs, dpi, count, step) is none
+      expect advised_dpi(ribs, dpi - 1, count, step) == dpi
+    }
+    none => expect count <= 2  // With more, some band is finer than the card.
+  }
+}
