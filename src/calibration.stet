@@ -51,13 +51,20 @@ pub fn default_step(card: Card) -> Amount {
 
 // The middle band has the card's own spacing.
 pub fn Calibration.new(card: Card, count: BandCount, step: Amount) -> Calibration {
-  places = max(places_in(card.spacing.amount), places_in(step))
-  var bands = List<Band>()
-  for at in 0..count {
+  spacings = List.filled_by(count, at => {
     amount = Amount.of(card.spacing.amount + step * (at - count / 2)) else fail StepTooLarge {}
-    strips = strips_for(Spacing { amount, unit: card.spacing.unit }, card.dpi, poses: 2)
-    bands.push(Band { label: spacing.to_float(amount).to_fixed(places), strips })
-  }
+    Spacing { amount, unit: card.spacing.unit }
+  })
+
+  // A refusal has to be about the narrowest ribs, or the printer that it asks for wouldn't do.
+  narrowest = spacings.min_by(band => band.millimeters()) else panic("a sheet has a band")
+  _ = strips_for(narrowest, card.dpi, poses: 2)
+
+  places = max(places_in(card.spacing.amount), places_in(step))
+  bands = spacings.map(band => Band {
+    label: spacing.to_float(band.amount).to_fixed(places),
+    strips: strips_for(band, card.dpi, poses: 2),
+  })
 
   scale = spacing.dots_along(label_dot_mm, card.dpi)
   margin = (font.width(bands[count - 1].label) + 2 * label_padding) * scale
