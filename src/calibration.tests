@@ -152,6 +152,10 @@ test "a wide card can be measured from twice its width" {
   expect_each_spacing_is_found(two_pose_card("200", "40 lpi", 360))
 }
 
+test "a wide card can be measured from as near as its width" {
+  expect_each_spacing_is_found(two_pose_card("400", "40 lpi", 360))
+}
+
 test "a card that's an inch wide can be measured" {
   expect_each_spacing_is_found(two_pose_card("25.4", each("40 lpi", "0.635 mm"), each(120, 600)))
 }
