@@ -48,3 +48,29 @@ test "a steep look through an outer rib finds bare paper" {
   expect rig.look(39, :left, -40)
     == [Glimpse { column: none, rays: 127 }, Glimpse { column: 599, rays: 1 }]
 }
+
+type Width = Int where 10 <= it <= 2000
+type Percent = Int where 0 <= it <= 100
+
+test "the card's own plastic is in step with its print at both edges" (
+  width: Width,
+  farther: Percent,
+  thicker: Percent,
+  denser: Percent,
+) {
+  card = Card.read("""
+    size {width} 1
+    ribs 0.5 mm
+    printer 254 dpi
+    lens radius 0.5 thickness {0.5 + F64(thicker) / 50} index {1.3 + F64(denser) / 200}
+    viewer distance {width + width * farther / 50} eyes 0.000001
+    pose only
+    """)
+  rig = Rig(card, card.ribs, 10 * width, card.plastic)
+  for rib in [0, card.ribs - 1] {
+    crest = (F64(rib) + 0.5) * rig.plastic.rib_width
+    landing = rig.plastic.trace(crest, rig.slope_to(crest, :left, 0)).landing
+    ribs_along_print = (landing - rig.sheet_left) / 0.5
+    expect (ribs_along_print - (F64(rib) + 0.5)).abs() < 0.02
+  }
+}
