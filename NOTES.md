@@ -1,7 +1,7 @@
 # Notes
 
 ## Open questions about the spec
-- **Which spacing is the true one?** From arm's length, the print has to repeat about 0.15% more widely than a microscope would measure the ribs, or the poses wipe across the card. The card's `ribs` line is taken to be what the calibration sheet reads from the viewer's seat. The print repeats at exactly that spacing, and the simulation narrows the plastic to match. That narrowing is for a straight look, so on a card that's nearly as wide as it's far away, `calibrate --through` can favor the next band.
+- **Which spacing is the true one?** From arm's length, the print has to repeat about 0.15% more widely than a microscope would measure the ribs, or the poses wipe across the card. The card's `ribs` line is taken to be what the calibration sheet reads from the viewer's seat. The print repeats at exactly that spacing, and the simulation narrows the plastic until the two are in step at the card's edges, seen from straight ahead. On a card that's nearly as wide as it's far away, no spacing is in step at every tilt, so the next band can look about as even.
 - **What of a rib that the card's edge cuts?** It couldn't hold every pose, so the print is trimmed to whole ribs, equally on both sides.
 - **What of a rib that is just too narrow?** With 7.999 columns to a rib and 8 poses, only one rib in a thousand comes up short, and a small card might not reach it. The job is refused all the same, so that the answer doesn't depend on the card's width.
 - **May the calibration sheet have gray columns?** "Every column belongs to exactly one pose" is taken to be about the print. With only black and white, bands near a whole number of columns to a rib came out alike, which broke rule 6. So a column that a band's edge runs through is gray.

@@ -23,9 +23,7 @@ pub type Rig {
 // which may not be the card's. The two are lined up in the middle, and there's enough plastic to
 // see all of it.
 pub fn Rig.new(card: Card, sheet_ribs: Int, columns: Int, actual: Plastic) -> Rig {
-  // A spacing is as seen from the viewer's seat. Lines of sight fan out on their way down to the
-  // print, so the ribs themselves are a little closer together.
-  fanning = 1 + actual.lens.thickness / actual.lens.index / card.viewer.distance
+  fanning = fanning_across(card)
   plastic = Plastic(actual.lens, actual.rib_width / fanning) catch _ {
     panic("a lens that fits a rib fits a narrower one")
   }
@@ -43,6 +41,17 @@ pub fn Rig.new(card: Card, sheet_ribs: Int, columns: Int, actual: Plastic) -> Ri
     column_width: spacing.dot_millimeters(card.dpi),
     columns,
   }
+}
+
+// A spacing is as seen from the viewer's seat. Lines of sight fan out on their way down to the
+// print, so the ribs themselves are closer together, by this factor. It's measured at the
+// plastic's edge, since steep lines fan out less than those near the middle.
+fn fanning_across(card: Card) -> F64 {
+  lens = card.plastic.lens
+  near_middle = 1 + lens.thickness / lens.index / card.viewer.distance
+  edge = spacing.to_float(card.width) / 2 / near_middle
+  inside = (edge.atan2(card.viewer.distance).sin() / lens.index).asin()
+  1 + lens.thickness * inside.tan() / edge
 }
 
 pub fn Rig.middle(self) -> F64 { F64(@ribs) * @plastic.rib_width / 2 }
