@@ -67,6 +67,15 @@ expect_exit 1 "$PROGRAM" print coarse -o coarse.ppm
 expect_text err 'That takes 321 dpi or more'
 [ ! -e coarse.ppm ]
 
+# A print that's stopped while it's being saved.
+mkdir stopped
+sed 's/^size .*/size 600 600/' card > poster
+"$PROGRAM" print poster -o stopped/print.ppm 2> err &
+while [ -z "$(ls -A stopped)" ] && kill -0 $!; do sleep 0.01; done
+kill -TERM $!
+expect_exit 143 wait $!
+[ -z "$(ls -A stopped)" ] || { echo "a stopped print left $(ls -A stopped)"; exit 1; }
+
 # Other names for the card file.
 cp card original
 ln card hard
