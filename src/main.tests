@@ -1,7 +1,10 @@
 // These tests run the real main on a simulated machine.
 import server/scenarios {
-  CommandResult, check_all_or_nothing, read_file, read_file_bytes, run_command, write_file,
+  CommandResult, check_all_or_nothing, main_host, read_file, read_file_bytes, run_command,
+  start_command, write_file,
 }
+import tasks
+import unix { SignalKind }
 import ./color { Pixel }
 import ./optics_model { expect_preview_of }
 import ./pictures { Picture }
@@ -247,6 +250,25 @@ test "whatever fails, an earlier picture is kept or replaced whole" with scenari
         "rays card -o out",
       )
     )
+  })
+}
+
+fn file_names() -> List<Text> { main_host().edit_disk(disk => disk.files.keys().sorted()) }
+
+test "a command that's stopped as it saves leaves nothing behind" (saver: Saver) with scenarios {
+  (signal, exit_code) = each((SignalKind.int, 130), (SignalKind.term, 143), (SignalKind.hup, 129))
+  with_cards(() => {
+    write_file("out", "an earlier picture")
+    before = file_names()
+    main_host().set_disk_fault(:slow(1s))
+    command = start_command("{saver.name} card -o out")
+    _ = tasks.sleep(500ms)
+    expect file_names().size == before.size + 1
+
+    command.signal(signal)
+    expect command.wait_for_exit(10s) == exit_code
+    expect file_names() == before
+    expect read_file("out") == "an earlier picture"
   })
 }
 
