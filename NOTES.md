@@ -26,6 +26,7 @@
 - The preview takes 3 samples across each pixel and 3 down, so at a small `--size` it can miss a line that's in the print.
 - The tilts in the report and the default preview put each pose in front of the left eye, to a tenth of a degree. A pose that needs more than 60 degrees gets 60.
 - Ghosts are the share of an eye's rays, over the whole card, that miss the pose it sees most of.
+- Ctrl-C, SIGTERM and SIGHUP give a save 5 seconds to remove its unfinished file. If it can't, as after SIGKILL or a power loss, a hidden `.NAME.….saving~` stays beside the output until that name is saved again.
 - Every command refuses a card that the printer can't do, even one that wouldn't print its poses.
 - A calibration band is half white and half black under each rib, so the sheet is refused if any band has under two columns to a rib.
 - The calibration sheet's default step is the largest of 1, 2 or 5 times a power of ten that slips at most a fifth of a rib across the card, or across 100 ribs if the card has fewer. If that slips less than a column, it's the smallest such step that slips one across the card, or across 100 columns if the card has fewer.

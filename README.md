@@ -87,7 +87,8 @@ Only tested:
   are compared, rib by rib, with the saved sheets under a second, slow tracer.
 - **That the evenest band has the plastic's spacing,** in both units, at the default step, through a
   sweep of tilts, and from 2.3 to 30 columns to a rib. NOTES.md says where it's less exact.
-- **That a failed run leaves no half picture,** with a kill, a power loss and a failing disk.
+- **That a failed run leaves no half picture,** under the output's name with a kill, a power loss
+  or a failing disk, and under any name with Ctrl-C.
 
 Nothing has been compared with real plastic.
 

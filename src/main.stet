@@ -1,7 +1,9 @@
 // The command line. Only this module touches files.
 import cli
 import io
+import sockets
 import system
+import tasks
 import ./calibration { BandCount, Calibration, StepTooLarge }
 import ./card { Card, Refusal }
 import ./diagram { diagram }
@@ -67,6 +69,7 @@ CalibrateOptions is cli.Cli { out as "-o --out FILE" }
 PrintOptions is cli.Cli { out as "-o --out FILE" }
 
 const calibration_view_size = 700
+const time_to_clean_up = 5s
 
 const refused: u8 = 1
 const bad_input: u8 = 2
@@ -161,10 +164,24 @@ fn save(card_file: cli.File, out: cli.File, fill: fn(fn([u8]) fails io.Error) fa
       fail reject("the output would overwrite the card file")
     }
 
-    io.save_or_print(out.path(), fill)
+    save_until_signal(out.path(), fill)
   } catch io.Error(e) {
     fail Failure { exit_code: not_written, message: "{e}" }
   }
+}
+
+// Ctrl-C cancels the save, which removes the hidden file that it was writing, and only then ends
+// the program.
+fn save_until_signal(out: Path, fill: fn(fn([u8]) fails io.Error) fails io.Error) {
+  (_, received) = sockets.until_signal([:int, :term, :hup], time_to_clean_up, () => {
+    io.save_or_print(out, add => fill(bytes => {
+      // Writing never waits, so it wouldn't notice a signal by itself.
+      if not tasks.yield_now() { fail io.error(out, :canceled) }
+      add(bytes)
+    }))
+  })
+
+  if received is some(signal) { Signals.exit_with_signal(signal) }
 }
 
 fn print_text(text: Str) {
