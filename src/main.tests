@@ -50,6 +50,16 @@ test "the report describes the job" with scenarios {
   })
 }
 
+test "the report shows all twelve poses under the example's lens" with scenarios {
+  with_cards(() => {
+    names = List.filled_by(12, pose => "pose_{pose + 1}")
+    settings = traffic_light.cut_text("pose").0.replace("0.5 thickness 1.35", "0.42 thickness 1.07")
+    write_file("card", settings + names.map(name => "pose {name}\n").join(""))
+    report = run_command("report card").stdout
+    expect report.lines().last_items(12).map(row => Text(row.words().list()[1])) == names
+  })
+}
+
 test "a card that can't be used is explained" with scenarios {
   with_cards(() => {
     expect run_command("report coarse") == refusal
