@@ -47,3 +47,32 @@ test "an eye may see nothing but paper" {
   card = Card.read(traffic_light.replace("25.4", "0.7"))
   expect impression_of(card, :right, 50) == Impression { pose: none, ghosts: 1 }
 }
+
+type Percent = Int where 0 <= it <= 100
+
+test "the report only leaves out a pose if no tilt nearby shows it" (
+  poses: PoseTotal,
+  flatter: Percent,
+  thicker: Percent,
+  extra: Hundredths?,
+) {
+  set_time_limit(120s)
+  radius = 0.33 + F64(flatter) / 500
+  var text = """
+    size 6 1
+    ribs 40.{extra else 0} lpi
+    printer 1200 dpi
+    lens radius {radius} thickness {radius * (2.3 + F64(thicker) / 200)} index 1.56
+
+    """
+  for pose in 0..2 * poses { text += "pose {pose}\n" }
+  card = Card.read(text)
+  for pose, row in report(card).lines().last_items(2 * poses) {
+    [label, seen, ..] = row.words().list() else panic("a row has a tilt and a pose")
+    if seen == "{pose}" { continue }
+    tilt = label.to_float() else panic("a tilt is a number")
+    for halves in -12..=12 {
+      expect impression_of(card, :left, (tilt + F64(halves) / 2).round_to(1)).pose != pose
+    }
+  }
+}
