@@ -11,8 +11,8 @@ import ./interlace { Print }
 import ./lens { Plastic }
 import ./preview { Preview, ViewSize }
 import ./raster { Raster }
-import ./report { report }
-import ./rig { Rig, tilt_for_pose }
+import ./report { report, tilts_for_poses }
+import ./rig { Rig }
 import ./spacing { Amount }
 import ./viewer { Tilt }
 import ./words { Mistake }
@@ -115,12 +115,7 @@ fn run(command: Command) {
 
 fn preview_card(file: cli.File, options: PreviewOptions) {
   card = read_card(file)
-  tilts = if options.tilts.is_empty() {
-    List.filled_by(card.poses.size, pose => tilt_for_pose(card, pose))
-  } else {
-    options.tilts
-  }
-
+  tilts = if options.tilts.is_empty() { tilts_for_poses(card) } else { options.tilts }
   plastic = if options.through is some(amount) { other_plastic(card, amount) } else { card.plastic }
   print = Print(card)
   picture = Preview(print, Rig(card, card.ribs, print.width(), plastic), tilts, options.size)

@@ -1,9 +1,10 @@
 // Describes a job in words and numbers, with what each eye sees at each pose's tilt.
+import parallel
 import unicode
 import ./card { Card }
-import ./rig { Rig, angle_to, rays_per_rib, tilt_for_pose }
+import ./rig { Rig, angle_to, rays_per_rib }
 import ./strips { Owner }
-import ./viewer { Eye, Tilt }
+import ./viewer { Eye, Tilt, max_tilt }
 
 pub fn report(card: Card) -> Text {
   columns_per_rib = card.strips.pitch.columns_per_rib()
@@ -24,8 +25,7 @@ fn tilt_table(card: Card) -> Text {
   owners = card.strips.assign(card.ribs)
   rig = Rig(card, card.ribs, owners.size, card.plastic)
   var rows: List<List<Text>> = [["Tilt", "Left eye", "Ghosts", "Right eye", "Ghosts"]]
-  for pose in 0..card.poses.size {
-    tilt = tilt_for_pose(card, pose)
+  for tilt in tilts_for_poses(card) {
     var row: List<Text> = [viewer.tilt_label(tilt)]
     for eye in Eye.all {
       seen = impression(rig, owners, card.poses.size, eye, tilt)
@@ -37,6 +37,38 @@ fn tilt_table(card: Card) -> Text {
   }
 
   unicode.format_table(rows, [:right, :left, :right, :left, :right])
+}
+
+const every_tilt: List<Tilt> =
+  List.filled_by(1201, tenths => (F64(tenths) / 10 - max_tilt).round_to(1))
+
+// Returns a tilt for each pose at which the left eye sees it, if there is one.
+//
+// Aiming through a crest usually does it. But a lens blurs, and a strip is rounded to whole
+// columns, so a pose that this misses gets its clearest tilt within half a rib of the aim.
+pub fn tilts_for_poses(card: Card) -> List<Tilt> {
+  owners = card.strips.assign(card.ribs)
+  rig = Rig(card, card.ribs, owners.size, card.plastic)
+  poses = card.poses.size
+  var sweep = List<(Tilt, Impression)>()  // It's slow to trace, so it waits for the first miss.
+  List.filled_by(poses, pose => {
+    aimed = aim_at(card, pose)
+    if impression(rig, owners, poses, :left, aimed).pose == pose { return aimed }
+    if sweep.is_empty() {
+      sweep = parallel.map(every_tilt, tilt => (tilt, impression(rig, owners, poses, :left, tilt)))
+    }
+
+    from = aim_at(card, pose, ribs_past: -0.5)
+    to = aim_at(card, pose, ribs_past: 0.5)
+    showing = sweep.filter(((tilt, seen)) => from <= tilt <= to and seen.pose == pose)
+    if showing.min_by(((_, seen)) => seen.ghosts) is some((clearest, _)) { clearest } else { aimed }
+  })
+}
+
+// Returns the tilt at which the left eye looks through a crest at the middle of a pose's strip, or
+// that far past it.
+fn aim_at(card: Card, pose: Int, ribs_past: F64 = 0) -> Tilt {
+  card.viewer.tilt_for(:left, angle_to(card, (F64(pose) + 0.5) / F64(card.poses.size) + ribs_past))
 }
 
 // The pose that an eye sees most of, if it sees any, and the fraction of its rays that land

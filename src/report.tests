@@ -12,12 +12,11 @@ test "tilting from left to right plays the poses in order" (poses: PoseTotal, ex
   var text = traffic_light.cut_text("pose").0.replace("40 lpi", "40.{extra} lpi")
   for pose in 0..poses { text += "pose {pose}\n" }
   card = Card.read(text)
+  tilts = tilts_for_poses(card)
   for pose in 0..poses {
-    if pose > 0 {
-      expect tilt_for_pose(card, pose - 1) < tilt_for_pose(card, pose)
-    }
+    if pose > 0 { expect tilts[pose - 1] < tilts[pose] }
 
-    expect impression_of(card, :left, tilt_for_pose(card, pose)).pose == pose
+    expect impression_of(card, :left, tilts[pose]).pose == pose
   }
 }
 
@@ -28,8 +27,8 @@ test "the poses repeat when the card is tilted past the last" {
 
 test "on the way from one pose to the next, an eye sees half of each" {
   card = Card.read(traffic_light)
-  from = tilt_for_pose(card, 0)
-  span = tilt_for_pose(card, 1) - from
+  from = tilts_for_poses(card)[0]
+  span = tilts_for_poses(card)[1] - from
   ghosts =
     List.filled_by(100, step => impression_of(card, :left, from + span * F64(step) / 100).ghosts)
   expect 0.44 < (ghosts.max() else 0) < 0.52

@@ -81,11 +81,6 @@ pub fn Rig.look(self, rib: Int, eye: Eye, tilt: Tilt) -> List<Glimpse> {
   rays_by_column.map((column, rays) => Glimpse { column, rays })
 }
 
-// Returns the tilt at which the left eye looks through a crest at the middle of a pose's strip.
-pub fn tilt_for_pose(card: Card, pose: Int) -> Tilt {
-  card.viewer.tilt_for(:left, angle_to(card, (F64(pose) + 0.5) / F64(card.poses.size)))
-}
-
 // Returns the degrees from which a crest shows the point that's this fraction of the way from its
 // rib's right edge to its left. That's 90 for a point that no ray through the crest can reach.
 pub fn angle_to(card: Card, fraction: F64) -> F64 {
