@@ -330,6 +330,17 @@ test "the saved preview shows what the plastic does to the saved print" with sce
   })
 }
 
+test "stripes that are finer than the preview's pixels blend into an even gray" with scenarios {
+  with_cards(() => {
+    stripes = List.filled_by(60, at => "rect #000000 0 {F64(at) * 0.508} 31 0.254\n").join("")
+    card = traffic_light.cut_text("rect").0.replace("25.4 2.54", "30.48 30.48") + stripes
+    view = picture_from(card, "preview", "--size 20 --tilt 0").view(is_right_eye: false)
+
+    // sRGB writes half of white's light as 188.
+    expect view.rows.map(row => Int(row[10].red)) == List.filled(20, 188)
+  })
+}
+
 test "the saved calibration view shows what the plastic does to the saved sheet" with scenarios {
   through = each(1.9, 2.0, 2.1)
   with_cards(() => {
