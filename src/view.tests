@@ -76,3 +76,69 @@ test "through the wrong plastic, the poses wipe across the card" {
   // Narrower ribs slip 0.4 of a rib inward by each edge, which is more than a strip.
   expect cards.initials([row[2], row[20], row[37]]) == "rgb"
 }
+
+type Period = Int where 2 <= it <= 12
+
+// A black sheet with a green line on every so many rows, and a red one on every so many ribs. Its
+// blue lines are single columns, which only some ribs show, as they would a ghost.
+data Hatching { rows: Period, ribs: Period, columns: Period }
+
+Hatching is Raster {
+  fn width(self) -> Int { 400 }
+
+  fn height(self) -> Int { 200 }
+
+  fn row(self, y: Int) -> List<Pixel> {
+    List.filled_by(400, x => Pixel {
+      red: if x / 4 % @ribs == 0 { 255 } else { 0 },
+      green: if y % @rows == 0 { 255 } else { 0 },
+      blue: if x % @columns == 0 { 255 } else { 0 },
+    })
+  }
+}
+
+// Returns a view that's 16 pixels wide, where each is the average of `zoom` by `zoom` smaller ones.
+fn Hatching.lights(self, eye: Eye, tilt: Tilt, zoom: Int) -> List<List<Light>> {
+  card = Card.read(cards.traffic_light.replace("25.4", "63.5").replace("600", "160"))
+  rig = Rig(card, card.ribs, @width(), card.plastic)
+  height_mm = F64(@height()) * rig.column_width
+  Frame { width, height, pixel_mm } = Frame(rig, height_mm, [tilt], size: 16)
+  frame = Frame { width: width * zoom, height: height * zoom, pixel_mm: pixel_mm / F64(zoom) }
+  scan = Scan(self, height_mm, frame)
+  view = View(rig, frame, eye, tilt)
+  var lights = List.filled(height, List.filled(width, color.darkness))
+  for y in 0..frame.height {
+    for x, pixel in view.row(scan, y) {
+      lights[y / zoom][x / zoom].add(pixel.light(), 1 / F64(zoom * zoom))
+    }
+  }
+
+  lights
+}
+
+fn strongest(light: Light) -> F64 {
+  max(light.red.abs(), max(light.green.abs(), light.blue.abs()))
+}
+
+test "a small view has all of a large one's light, and no more" (
+  sheet: Hatching,
+  degrees: Degrees,
+  eye: Eye,
+) {
+  small = sheet.lights(eye, F64(degrees), zoom: 1)
+  large = sheet.lights(eye, F64(degrees), zoom: 12)
+  for x in 0..16 {
+    var column_error = color.darkness
+    for y in 0..small.size {
+      var error = copy small[y][x]
+      error.add(large[y][x], -1)
+      column_error.add(error, 1 / F64(small.size))
+
+      // A scan's row is a third of a pixel, so it can blur a twelfth of one over each level edge.
+      expect strongest(error) < 1.0 / 6
+    }
+
+    // A level of sRGB is up to 0.9% of white.
+    expect strongest(column_error) < 0.01
+  }
+}
