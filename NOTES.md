@@ -23,7 +23,7 @@
 - A row of dots shows the drawing along the row's center, so a level line that's thinner than a dot can fall between two rows.
 - The paper is white. It shows where nothing is drawn, and through an outer rib at a steep tilt.
 - The print's height is rounded up to a whole dot.
-- The preview takes 3 samples across each pixel and 3 down, so at a small `--size` it can miss a line that's in the print.
+- A pixel of the preview is the average of every rib and row behind it, blurred up and down by at most a third of a pixel. So at any `--size`, a preview has to work out every dot of the print.
 - The tilts in the report and the default preview put each pose in front of the left eye, to a tenth of a degree. A pose that needs more than 60 degrees gets 60. If the lens blurs a pose so much that another outshines it at every tilt, its row names that other pose.
 - Ghosts are the share of an eye's rays, over the whole card, that miss the pose it sees most of.
 - Ctrl-C, SIGTERM and SIGHUP give a save 5 seconds to remove its unfinished file. If it can't, as after SIGKILL or a power loss, a hidden `.NAME.….saving~` stays beside the output until that name is saved again.

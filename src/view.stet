@@ -1,7 +1,8 @@
 // What one eye sees of a sheet at one tilt, in perspective.
 //
 // The picture is on a screen that stands where the card would with no tilt. Positions on it, and on
-// the card, are in millimeters from the middle.
+// the card, are in millimeters from the middle. A pixel is the average of all that's behind it,
+// since samples would lose thin lines, and turn fine patterns into coarse ones.
 import parallel
 import ./color { Light, Pixel }
 import ./raster { Raster }
@@ -10,8 +11,7 @@ import ./viewer { Eye, Tilt }
 
 pub const backdrop = Pixel { red: 38, green: 38, blue: 44 }
 
-// Each pixel averages this many samples across, and as many down.
-const samples = 3
+const scan_rows_per_pixel = 3
 
 // The part of the screen that's drawn, in pixels.
 pub data Frame { width: Int, height: Int, pixel_mm: F64 }
@@ -22,12 +22,8 @@ pub fn Frame.new(rig: Rig, height_mm: F64, tilts: [Tilt], size: Int) -> Frame {
   var wide = rig.seen_width, high = height_mm
   for tilt in tilts {
     for edge in [-rig.seen_width / 2, rig.seen_width / 2] {
-      nearness = 1 / farness(rig, edge, tilt)
-      high = max(high, height_mm * nearness)
-      for eye in Eye.all {
-        eye_x = rig.viewer.offset(eye)
-        wide = max(wide, 2 * (eye_x + (edge * tilt.to_radians().cos() - eye_x) * nearness).abs())
-      }
+      high = max(high, height_mm / farness(rig, edge, tilt))
+      for eye in Eye.all { wide = max(wide, 2 * to_screen(rig, edge, eye, tilt).abs()) }
     }
   }
 
@@ -44,72 +40,100 @@ fn farness(rig: Rig, x: F64, tilt: Tilt) -> F64 {
   1 - x * tilt.to_radians().sin() / rig.viewer.distance
 }
 
-// Every column of a sheet, in as many evenly spaced rows as a frame can show.
+// Returns where an eye sees this x on the card.
+fn to_screen(rig: Rig, x: F64, eye: Eye, tilt: Tilt) -> F64 {
+  eye_x = rig.viewer.offset(eye)
+  eye_x + (x * tilt.to_radians().cos() - eye_x) / farness(rig, x, tilt)
+}
+
+// Returns the x on the card that an eye sees here.
+fn from_screen(rig: Rig, screen_x: F64, eye: Eye, tilt: Tilt) -> F64 {
+  angle = tilt.to_radians()
+  screen_x / (angle.cos() + (screen_x - rig.viewer.offset(eye)) / rig.viewer.distance * angle.sin())
+}
+
+// Cuts a stretch at the whole numbers, and visits each piece that's between 0 and `cells`, with the
+// cell that it's in and its two ends.
+fn for_each_piece(from: F64, to: F64, cells: Int, visit: fn(Int, F64, F64)) {
+  for cell in from.floor().to_int_clamped(0, cells)..to.ceil().to_int_clamped(0, cells) {
+    visit(cell, max(from, F64(cell)), min(to, F64(cell + 1)))
+  }
+}
+
+// Every column of a sheet, with its rows blended into as many as a frame can show.
 pub type Scan { rows: List<List<Pixel>>, height_mm: F64 }
 
 pub fn Scan.new<R: Raster>(sheet: R, height_mm: F64, frame: Frame) -> Scan {
-  count = min(sheet.height(), frame.height * samples)
-  rows = parallel.filled_by(count, at => sheet.row((2 * at + 1) * sheet.height() / (2 * count)))
+  count = min(sheet.height(), frame.height * scan_rows_per_pixel)
+  depth = F64(sheet.height()) / F64(count)
+  rows = parallel.filled_by(count, at => {
+    var lights = List.filled(sheet.width(), color.darkness)
+    for_each_piece(F64(at) * depth, F64(at + 1) * depth, sheet.height(), (y, from, to) => {
+      share = (to - from) / depth
+      for x, dot in sheet.row(y) { lights[x].add(dot.light(), share) }
+    })
+
+    lights.map(light => light.pixel())
+  })
+
   Scan { rows, height_mm }
 }
 
-// Returns the light that comes through a rib at this y, or none if that's off the sheet.
-fn Scan.light(self, glimpses: [Glimpse], y: F64) -> Light? {
-  row = @rows[try ((y / @height_mm + 0.5) * F64(@rows.size)).floor().to_int(0, @rows.size - 1)]
+// Returns how many rows down this y is.
+fn Scan.position(self, y: F64) -> F64 { (y / @height_mm + 0.5) * F64(@rows.size) }
+
+// Returns the light that comes through a rib from one row.
+fn Scan.light(self, glimpses: [Glimpse], row: Int) -> Light {
   var light = color.darkness
   for glimpse in glimpses {
-    ink = if glimpse.column is some(column) { row[column] } else { color.white }
+    ink = if glimpse.column is some(column) { @rows[row][column] } else { color.white }
     light.add(ink.light(), F64(glimpse.rays) / F64(rays_per_rib))
   }
 
   light
 }
 
-// What's behind one upright line of samples. An eye can't make out detail within a rib, so it gets
-// all of that rib's light.
-data Sightline { glimpses: List<Glimpse>, farness: F64 }
+// The part of a rib that's behind a column of pixels, and how much of a pixel's width it fills. An
+// eye can't make out detail within a rib, so each part has the light of the whole.
+data Sliver { rib: Int, width: F64, farness: F64 }
 
-pub type View { frame: Frame, sightlines: List<Sightline?> }
+pub type View { frame: Frame, glimpses_by_rib: List<List<Glimpse>>, columns: List<List<Sliver>> }
 
 pub fn View.new(rig: Rig, frame: Frame, eye: Eye, tilt: Tilt) -> View {
-  sightlines = parallel.filled_by(frame.width * samples, at => {
-    sightline(rig, frame.sample_position(at, frame.width), eye, tilt)
+  middle = F64(frame.width) / 2
+  grooves = List.filled_by(rig.ribs + 1, rib => {
+    x = F64(rib) * rig.plastic.rib_width - rig.middle()
+    over_sheet = x.clamp(-rig.seen_width / 2, rig.seen_width / 2)
+    middle + to_screen(rig, over_sheet, eye, tilt) / frame.pixel_mm
   })
 
-  View { frame, sightlines }
-}
+  var columns = List.filled(frame.width, List<Sliver>())
+  for rib in 0..rig.ribs {
+    for_each_piece(grooves[rib], grooves[rib + 1], frame.width, (column, from, to) => {
+      x = from_screen(rig, ((from + to) / 2 - middle) * frame.pixel_mm, eye, tilt)
+      columns[column].push(Sliver { rib, width: to - from, farness: farness(rig, x, tilt) })
+    })
+  }
 
-fn Frame.sample_position(self, sample: Int, pixels: Int) -> F64 {
-  ((F64(sample) + 0.5) / F64(samples) - F64(pixels) / 2) * @pixel_mm
-}
-
-// Returns none if the line from the eye through this x on the screen misses the card.
-fn sightline(rig: Rig, screen_x: F64, eye: Eye, tilt: Tilt) -> Sightline? {
-  angle = tilt.to_radians()
-  facing = angle.cos() + (screen_x - rig.viewer.offset(eye)) / rig.viewer.distance * angle.sin()
-  if facing <= 0 { return none }
-  x = screen_x / facing
-  if x.abs() >= rig.seen_width / 2 { return none }
-  rib = rig.plastic.rib_at(rig.middle() + x)
-  Sightline { glimpses: rig.look(rib, eye, tilt), farness: farness(rig, x, tilt) }
+  glimpses_by_rib = parallel.filled_by(rig.ribs, rib => rig.look(rib, eye, tilt))
+  View { frame, glimpses_by_rib, columns }
 }
 
 pub fn View.row(self, scan: Scan, y: Int) -> List<Pixel> {
-  @sightlines.chunks(samples).map(lines => {
-    var total = color.darkness
-    for line in lines {
-      for sample in y * samples..(y + 1) * samples {
-        screen_y = @frame.sample_position(sample, @frame.height)
-        light = if line is some(hit) {
-          scan.light(hit.glimpses, screen_y * hit.farness)
-        } else {
-          none
-        }
-
-        total.add(light else backdrop.light(), 1 / F64(samples * samples))
-      }
+  screen_y = (F64(y) - F64(@frame.height) / 2) * @frame.pixel_mm
+  @columns.map(slivers => {
+    var total = color.darkness, uncovered = 1.0
+    for sliver in slivers {
+      top = scan.position(screen_y * sliver.farness)
+      bottom = scan.position((screen_y + @frame.pixel_mm) * sliver.farness)
+      for_each_piece(top, bottom, scan.rows.size, (row, from, to) => {
+        share = sliver.width * (to - from) / (bottom - top)
+        total.add(scan.light(@glimpses_by_rib[sliver.rib], row), share)
+        uncovered -= share
+      })
     }
 
+    total.add(backdrop.light(), uncovered)
     total.pixel()
   })
 }
