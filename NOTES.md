@@ -6,6 +6,8 @@
 - **What of a rib that is just too narrow?** With 7.999 columns to a rib and 8 poses, only one rib in a thousand comes up short, and a small card might not reach it. The job is refused all the same, so that the answer doesn't depend on the card's width.
 - **May the calibration sheet have gray columns?** "Every column belongs to exactly one pose" is taken to be about the print. With only black and white, bands near a whole number of columns to a rib came out alike, which broke rule 6. So a column that a band's edge runs through is gray.
 - **Should a sheet be refused if it's too fine to read?** The printer's dots can make the next band look as even as the right one if a `--step` slips less than a column across the card, if the card has under 100 columns, or if a rib has under about 2.3 columns. Such a sheet is still written, since it narrows the spacing down, but rule 6 isn't exact for it.
+- **Should a level line that's thinner than a dot be printed faintly?** A row of dots shows the drawing along the row's center, so such a line is either a whole dot thick or missing. At 300 dpi, 25 of 60 lines of 0.05 mm are lost. Averaging down each row would keep them all, but would soften every level edge.
+- **Should a job be refused if the lens can't tell its poses apart?** The spec only refuses for the printer. With dozens of poses under a strongly curved lens, some are never the brightest, or come up out of turn, so rule 4 fails. The job is printed, and the report shows it.
 
 ## Rules that must always hold
 1. Strips never drift. However far across the sheet, each one is within half a printer column of where the rib spacing puts it.
@@ -20,7 +22,6 @@
 - The ribs run down the card, so it tilts left and right, and the two eyes may see different poses.
 - A column whose center is exactly on the edge between two strips goes to the one on the right.
 - A strip's color is its pose's average across the whole rib, so detail narrower than a rib is blurred, however narrow it is.
-- A row of dots shows the drawing along the row's center, so a level line that's thinner than a dot can fall between two rows.
 - The paper is white. It shows where nothing is drawn, and through an outer rib at a steep tilt.
 - The print's height is rounded up to a whole dot.
 - A pixel of the preview is the average of every rib and row behind it, blurred up and down by at most a third of a pixel. So at any `--size`, a preview has to work out every dot of the print.

@@ -80,11 +80,12 @@ rule out a crash: indexes and arithmetic that aren't proved safe are checked as 
 
 Only tested:
 - **Reading the card file,** and drawing its shapes. A rib's color is compared with the average of
-  2,000 points.
+  2,000 points. Long and repetitive cards are read within limits on time and memory.
 - **The saved print.** Every dot is compared with a model, on cards up to 2 m wide with a mark under
   one rib of each pose. The far edge is also checked at 10,000 dpi.
 - **The order of the poses, and all of the optics.** The saved `preview` and `calibrate --through`
-  are compared, rib by rib, with the saved sheets under a second, slow tracer.
+  are compared, rib by rib, with the saved sheets under a second, slow tracer. A small view of fine
+  lines is compared with a large one. The report's tilts are tried on many lenses, with up to 24 poses.
 - **That the evenest band has the plastic's spacing,** in both units, at the default step, through a
   sweep of tilts, and from 2.3 to 30 columns to a rib. NOTES.md says where it's less exact.
 - **That a failed run leaves no half picture,** under the output's name with a kill, a power loss

@@ -36,7 +36,7 @@ pub Print is Raster {
   fn height(self) -> Int { spacing.dots_along(@card.height, @card.dpi) }
 
   fn row(self, y: Int) -> List<Pixel> {
-    // Each dot has the color of its own pose at its own rib, and nothing of any other pose.
+    // Each dot has the color that was worked out for its own pose at its own rib.
     claim result.size == @width() and result.size == @owners.size
     claim every column in 0..result.size {
       owner = @owners[column]
