@@ -87,6 +87,10 @@ done
 expect_exit 2 sh -c '"$0" rays card -o /dev/stdout >> card' "$PROGRAM"
 cmp card original
 
+expect_exit 2 sh -c '"$0" report card >> card' "$PROGRAM"
+expect_text err 'the output would overwrite the card file'
+cmp card original
+
 expect_exit 2 "$PROGRAM" report missing
 expect_text err 'no such file or folder'
 
