@@ -17,8 +17,9 @@ import ./spacing { Amount }
 import ./viewer { Tilt }
 import ./words { Mistake }
 
-// Files are only read and written by the calls that the next two claims name.
-claim never uses files except [io.read_text, io.is_same_file, io.save_or_print]
+// Files are only read and written by the calls that the next claims name.
+claim never uses files except [io.read_text, io.is_same_file, io.stat, io.save_or_print]
+claim never uses Stdout except [print_text, io.save_or_print, cli.read, cli.report]
 
 // Nothing is saved until a card has been accepted.
 claim before io.save_or_print(_, _) { Card.read returned _ }
@@ -29,6 +30,23 @@ claim before io.save_or_print(out, _) {
     out is some(out_path) and io.is_same_file(card_path, out_path) returned false
   }
 }
+
+// Nothing is printed until standard output has been found not to lead to the card that was read.
+claim before print_text(_) {
+  every io.read_text(card_path, _) returned _ { is_safe_from(card_path, standard_output) }
+}
+
+// A message can come at any time, so a card isn't even read until the same goes for standard error.
+claim before io.read_text(card_path, _) { is_safe_from(card_path, standard_error) }
+
+// Whether a stream was found to be another file than the card, or to be no stored file at all.
+spec fn is_safe_from(card_path: Path, stream: Path) -> Bool {
+  io.is_same_file(card_path, stream) returned false
+    or (last io.stat(stream) returned found and found?.kind != :file)
+}
+
+const standard_output: Path = "/dev/stdout"
+const standard_error: Path = "/dev/stderr"
 
 // Interlaces a card's poses for a sheet of ribbed plastic, and shows what each eye will see.
 type Command =

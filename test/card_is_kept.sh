@@ -1,0 +1,79 @@
+#!/bin/sh
+# Whatever the shell points at the card file, and however a command ends, the card stays as it was.
+set -eu
+
+cat > original <<END
+size 4 2
+ribs 40 lpi
+printer 80 dpi
+lens radius 0.42 thickness 1.07 index 1.56
+pose first
+pose second
+END
+touch card
+ln card hard
+ln -s card soft
+
+failures=0
+complain() {
+  echo "$line: $1"
+  failures=$((failures + 1))
+}
+
+# Runs the rest of a shell line on a fresh card, and checks the card and the exit code.
+expect_kept() {
+  line=$2
+  code=0
+  cat original > card
+  sh -c "\"\$0\" $line" "$PROGRAM" > out 2> err || code=$?
+  cmp -s card original || complain "the card was changed"
+  [ "$code" = "$1" ] || complain "expected exit code $1, but got $code"
+}
+
+# Checks a command that would normally exit with $1. $2 says whether it uses standard output.
+try_streams() {
+  for name in card hard soft "'$PWD/card'" '/dev/stdin < card'; do
+    command=$(echo "$3" | sed "s|CARD|$name|")
+    for redirect in '>> card' '1<> soft'; do
+      if [ "$2" = prints ]; then
+        expect_kept 2 "$command $redirect"
+        [ "$(cat err)" = 'ribbed: the output would overwrite the card file' ] || complain "$(cat err)"
+      else
+        expect_kept "$1" "$command $redirect"
+      fi
+    done
+
+    for redirect in '2>> card' '2<> hard' '>> card 2>&1'; do
+      expect_kept 2 "$command $redirect"
+    done
+
+    expect_kept "$1" "$command > log 2>&1"
+  done
+}
+
+try_streams 0 prints 'report CARD'
+try_streams 0 prints 'report CARD --help'
+for saver in print 'preview --size 16' 'calibrate --bands 2 --step 1' rays; do
+  try_streams 0 quiet "$saver CARD -o picture"
+  try_streams 0 prints "$saver CARD -o /dev/stdout"
+done
+
+# A refusal, a failed save, and mistakes in the command line.
+try_streams 1 quiet 'calibrate CARD -o picture --bands 3 --step 1'
+try_streams 3 quiet 'print CARD -o lost/picture'
+try_streams 2 quiet 'print CARD'
+try_streams 2 quiet 'CARD'
+
+# Another file that the command line names isn't taken for the card.
+expect_kept 0 'help report > report'
+grep -q usage report || complain 'no help'
+expect_kept 2 'print card -o /dev/stdout --wrong > log 2>&1'
+grep -q 'unknown option' log || complain 'no message'
+
+# A pipe or a terminal has nothing to spoil, even if the card is read from where the report goes.
+line='a pipe'
+cat card | "$PROGRAM" report /dev/stdin | grep -q Ghosts || complain 'no report'
+line='a terminal'
+script -qec '"$PROGRAM" report /dev/stdin' /dev/null < card | grep -q Ghosts || complain 'no report'
+
+[ "$failures" = 0 ] || { echo "$failures failures"; exit 1; }
