@@ -16,7 +16,7 @@
 4. Tilting the card from left to right plays the poses in the order that I wrote them.
 5. The preview shows what the plastic would do to the real print. It hides no ghosts, and adds no light or color of its own.
 6. The calibration band that looks even through my plastic is labeled with my plastic's spacing.
-7. My card file is never overwritten, and a failed run never leaves half a picture.
+7. No command's output ever changes my card file, and a failed run never leaves half a picture.
 
 ## Other rules
 - The ribs run down the card, so it tilts left and right, and the two eyes may see different poses.
@@ -28,6 +28,9 @@
 - The tilts in the report and the default preview put each pose in front of the left eye, to a tenth of a degree. A pose that needs more than 60 degrees gets 60. If the lens blurs a pose so much that another outshines it at every tilt, its row names that other pose.
 - Ghosts are the share of an eye's rays, over the whole card, that miss the pose it sees most of.
 - Ctrl-C, SIGTERM and SIGHUP give a save 5 seconds to remove its unfinished file. If it can't, as after SIGKILL or a power loss, a hidden `.NAME.….saving~` stays beside the output until that name is saved again.
+- If standard error leads to the card file, as after `2>> a.card` or `>> a.card 2>&1`, a command does nothing and exits with 2 in silence, since any message would spoil the card.
+- The help, or a complaint about the command line, isn't added to any file that has a `ribs` line. The exit code is then 2.
+- A card that's read from a pipe or a terminal gets its report, even on that same terminal.
 - Every command refuses a card that the printer can't do, even one that wouldn't print its poses.
 - A calibration band is half white and half black under each rib, so the sheet is refused if any band has under two columns to a rib.
 - The calibration sheet's default step is the largest of 1, 2 or 5 times a power of ten that slips at most a fifth of a rib across the card, or across 100 ribs if the card has fewer. If that slips less than a column, it's the smallest such step that slips one across the card, or across 100 columns if the card has fewer.

@@ -23,6 +23,10 @@ show what each eye will see, ghosts included.
 A positive tilt brings the card's right edge nearer, up to 60 degrees. The exit code is 1 if the job
 is refused, 2 for a mistake in the card or the command line, and 3 if the output can't be written.
 
+A command won't write to its card file, under any name: `report a.card >> a.card` exits with 2 and
+leaves the card alone. **But with `> a.card`, the shell empties the card first,** before `ribbed`
+starts, and nothing can bring it back.
+
 ## Measuring the true spacing
 Plastic is never quite what its label says. Print the calibration sheet with no scaling, and lay the
 plastic on it with the ribs upright. From your viewing distance, close one eye and tilt it. One band
@@ -72,6 +76,9 @@ Proved, for every card:
   as a mistake is only tested.
 - **Nothing is saved** until a card has been accepted, and the output has been found to be another
   file than the card's. Whether two names are one file is the system's answer, at that moment.
+- **No report is printed, and no card is read,** until standard output (for the report) and standard
+  error have been found not to lead to the card's file. Keeping the help and complaints about the
+  command line out of a card is only tested.
 - **A calibration band doesn't drift.** The share of white that's worked out for a column is exactly
   that of the ideal band. Turning it into a gray, placing it and labeling the band are only tested.
 

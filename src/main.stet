@@ -18,7 +18,15 @@ import ./viewer { Tilt }
 import ./words { Mistake }
 
 // Files are only read and written by the calls that the next claims name.
-claim never uses files except [io.read_text, io.is_same_file, io.stat, io.save_or_print]
+claim never uses files except [
+  io.read_text,
+  io.is_same_file,
+  io.stat,
+  io.reader,
+  io.Reader.each_line,
+  io.save_or_print,
+]
+
 claim never uses Stdout except [print_text, io.save_or_print, cli.read, cli.report]
 
 // Nothing is saved until a card has been accepted.
@@ -42,7 +50,7 @@ claim before io.read_text(card_path, _) { is_safe_from(card_path, standard_error
 // Whether a stream was found to be another file than the card, or to be no stored file at all.
 spec fn is_safe_from(card_path: Path, stream: Path) -> Bool {
   io.is_same_file(card_path, stream) returned false
-    or (last io.stat(stream) returned found and found?.kind != :file)
+    or any io.stat(path) returned found { identical(path, stream) and found?.kind != :file }
 }
 
 const standard_output: Path = "/dev/stdout"
@@ -93,6 +101,8 @@ const refused: u8 = 1
 const bad_input: u8 = 2
 const not_written: u8 = 3
 
+const overwrite_message = "the output would overwrite the card file"
+
 type Failure { exit_code: u8, message: Text }
 
 fn read_card(file: cli.File) -> Card {
@@ -117,7 +127,10 @@ fn refuse(refusal: Refusal) -> Failure {
 
 fn run(command: Command) {
   match command {
-    :report(file) => print_text(report(read_card(file)))
+    :report(file) => {
+      if leads_to(standard_output, file.path()) { fail reject(overwrite_message) }
+      print_text(report(read_card(file)))
+    }
     :print(file, options) => {
       card = read_card(file)
       save_sheet(Print(card), card, file, options.out)
@@ -173,9 +186,7 @@ fn save_sheet<R: Raster>(sheet: R, card: Card, card_file: cli.File, out: cli.Fil
 
 fn save(card_file: cli.File, out: cli.File, fill: fn(fn([u8]) fails io.Error) fails io.Error) {
   {
-    if io.is_same_file(card_file.path(), out.path()) {
-      fail reject("the output would overwrite the card file")
-    }
+    if io.is_same_file(card_file.path(), out.path()) { fail reject(overwrite_message) }
 
     save_until_signal(out.path(), fill)
   } catch io.Error(e) {
@@ -203,11 +214,59 @@ fn print_text(text: Str) {
   }
 }
 
-fn main() -> u8 {
-  command = cli.read<Command>("ribbed") catch e { return cli.report(e) }
-  run(command) catch failure {
-    return io.report(failure.exit_code, "ribbed: {system.unquoted_line(failure.message)}")
+// Whether writing to a standard stream would change the card, as after `>> CARD`. A pipe or a
+// terminal keeps nothing, so a card may be read from the same one.
+fn leads_to(stream: Path, card_path: Path) -> Bool {
+  (io.stat(stream)?.kind == :file and io.is_same_file(card_path, stream)) catch e {
+    fail reject("{e}")
+  }
+}
+
+fn Command.card_file(self) -> cli.File {
+  match self {
+    :report(file) | :print(file, _) | :preview(file, _) | :calibrate(file, _) | :rays(file, _) =>
+      file
+  }
+}
+
+// Prints the help, or what's wrong with the command line.
+fn explain_usage(stop: cli.Error) -> u8 {
+  if holds_a_card(standard_error) { return bad_input }
+  if stop.reason is :help and holds_a_card(standard_output) { fail reject(overwrite_message) }
+  cli.report(stop)
+}
+
+// Until the command line is understood, the limits let none of its files be looked at. So a card is
+// known by its `ribs` line.
+fn holds_a_card(stream: Path) -> Bool {
+  var has_ribs = false
+  {
+    if io.stat(stream)?.kind != :file { return false }
+    io.reader(stream).each_line(line => {
+      if line.words().first() == "ribs".bytes { has_ribs = true }
+    })
+  } catch e {
+    // A log may be closed to reading, but a card isn't.
+    if e.reason is not :denied { fail reject("{e}") }
   }
 
+  has_ribs
+}
+
+fn run_command_line() -> u8 {
+  command = cli.read<Command>("ribbed", prints_help: false) catch stop {
+    return explain_usage(stop)
+  }
+
+  // There's nowhere to say why, since any message would spoil the card.
+  if leads_to(standard_error, command.card_file().path()) { return bad_input }
+
+  run(command)
   0
+}
+
+fn main() -> u8 {
+  run_command_line() catch failure {
+    io.report(failure.exit_code, "ribbed: {system.unquoted_line(failure.message)}")
+  }
 }
