@@ -69,6 +69,26 @@ test "a card that can't be used is explained" with scenarios {
   })
 }
 
+test "a color that's named like another color is a mistake" with scenarios {
+  with_cards(() => {
+    write_file(
+      "card",
+      """
+        size 10 5
+        ribs 40 lpi
+        lens radius 0.42 thickness 1.07 index 1.56
+        printer 300 dpi
+        color #ff0000 #00ff00
+        pose p1
+        rect #ff0000 0 0 10 1
+        """,
+    )
+    expect run_command("print card -o out")
+      == rejection("card:5: '#ff0000' is already a color, so it can't be a color's name")
+    expect read_file_bytes("out") is none
+  })
+}
+
 test "the print is saved with its size" with scenarios {
   with_cards(() => {
     expect run_command("print card -o out")
