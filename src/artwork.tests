@@ -72,3 +72,22 @@ test "layers that double each other are stopped" {
 
   expect mistake_in(lines.map(line => line[..])) == "the card has over a million shapes"
 }
+
+// Whether a word is a # and then six or eight hex digits.
+fn is_hex_color(word: Str) -> Bool {
+  word.size is 7 | 9
+    and word.starts_with("#")
+    and word.bytes[1..].all(digit => "0123456789abcdefABCDEF".has(digit))
+}
+
+test "a color's name draws that color, unless it's turned down as a hex color" (picks: [u8; 9]) {
+  letters = "0123456789abcdefABCDEFg+-_#"
+  tail = List.filled_by(each(1..=9), at => letters[Int(picks[at]) % letters.size])
+  name = each("#", "") + tail.utf8_lossy()
+  poses = read_poses(["color {name} #123456", "pose a", "circle {name} 0 0 1"]) catch mistake {
+    expect is_hex_color(name) and mistake.line_number == 1
+    return
+  }
+
+  expect poses[0].shapes[0].paint == Paint.from_hex("#123456")
+}
