@@ -61,6 +61,8 @@ Lengths are in millimeters, from the card's top left corner. Indenting is option
       rect #1b1f4b 0 0 100 70
       use acrobat at 70 40 turn 180 scale 1.5 mirror
 
+A color's name can be any word that isn't itself a `#rrggbb` or `#rrggbbaa`.
+
 Later shapes cover earlier ones. `use` draws a layer or a pose from above, and layers can use layers.
 Its options go in that order, and any can be left out. `turn` is in degrees, clockwise.
 

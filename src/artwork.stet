@@ -37,6 +37,10 @@ pub fn Artwork.read_line(edit self, keyword: Str, edit words: Words) {
 
 fn Artwork.define_color(edit self, edit words: Words) {
   name = words.name()
+  if Paint.from_hex(name) is not none {
+    fail words.mistake("'{name}' is already a color, so it can't be a color's name")
+  }
+
   if @colors.has(name) { fail words.mistake("there's already a color named '{name}'") }
   @colors[name] = @read_paint(edit words)
 }
