@@ -1,24 +1,30 @@
 # Notes
 
 ## Open questions about the spec
-- **Which spacing is the true one?** From arm's length, the print has to repeat about 0.15% more widely than a microscope would measure the ribs, or the poses wipe across the card. The card's `ribs` line is taken to be what the calibration sheet reads from the viewer's seat. The print repeats at exactly that spacing, and the simulation narrows the plastic until the two are in step at the card's edges, seen from straight ahead. On a card that's nearly as wide as it's far away, no spacing is in step at every tilt, so the next band can look about as even.
-- **What of a rib that the card's edge cuts?** It couldn't hold every pose, so the print is trimmed to whole ribs, equally on both sides.
-- **What of a rib that is just too narrow?** With 7.999 columns to a rib and 8 poses, only one rib in a thousand comes up short, and a small card might not reach it. The job is refused all the same, so that the answer doesn't depend on the card's width.
-- **May the calibration sheet have gray columns?** "Every column belongs to exactly one pose" is taken to be about the print. With only black and white, bands near a whole number of columns to a rib came out alike, which broke rule 6. So a column that a band's edge runs through is gray.
-- **Should a sheet be refused if it's too fine to read?** The printer's dots can make the next band look as even as the right one if a `--step` slips less than a column across the card, if the card has under 100 columns, or if a rib has under about 2.3 columns. Such a sheet is still written, since it narrows the spacing down, but rule 6 isn't exact for it.
-- **Should a level line that's thinner than a dot be printed faintly?** A row of dots shows the drawing along the row's center, so such a line is either a whole dot thick or missing. At 300 dpi, 25 of 60 lines of 0.05 mm are lost. Averaging down each row would keep them all, but would soften every level edge.
-- **Should a job be refused if the lens can't tell its poses apart?** The spec only refuses for the printer. With dozens of poses under a strongly curved lens, some are never the brightest, or come up out of turn, so rule 4 fails. The job is printed, and the report shows it.
+There are none.
 
 ## Rules that must always hold
 1. Strips never drift. However far across the sheet, each one is within half a printer column of where the rib spacing puts it.
 2. Every column of the print belongs to exactly one pose, and shows only that pose.
 3. Every pose has a column under every rib. If the printer is too coarse for that, the job is refused and nothing is written.
-4. Tilting the card from left to right plays the poses in the order that I wrote them.
+4. Tilting the card from left to right plays the poses in the order that I wrote them, if the lens can show them. If the report gives no warning, its rows show the left eye every pose, in my order, at rising tilts.
 5. The preview shows what the plastic would do to the real print. It hides no ghosts, and adds no light or color of its own.
-6. The calibration band that looks even through my plastic is labeled with my plastic's spacing.
+6. The calibration band that looks even through my plastic is labeled with my plastic's spacing, unless the sheet came with a warning. On a card that's nearly as wide as it's far away, it can be one band off.
 7. No command's output ever changes my card file, and a failed run never leaves half a picture.
+8. The step that a warning advises draws no warning, and a millionth less does.
 
 ## Other rules
+- The true spacing, for the `ribs` line, is what the calibration sheet reads from the viewer's seat. From arm's length, that's about 0.15% wider than a microscope would measure. The print repeats at exactly that spacing, and the simulation narrows the plastic until the two are in step at the card's edges, seen from straight ahead.
+- The print is trimmed to whole ribs, equally on both sides.
+- A rib that's just too narrow, as with 7.999 columns for 8 poses, is refused at any width of card.
+- The calibration sheet may have gray columns, where a band's edge runs through one. Rule 2 is only about the print.
+- Level edges stay crisp. A row of dots shows the drawing along the row's center, so a level line that's thinner than a dot is either a whole dot thick or lost.
+- A warning is one line on standard error that begins `ribbed: warning: `. It comes only when the command succeeds, and changes no picture, table or exit code.
+- A lens that can't show the poses isn't refused. `report`, and no other command, warns `the lens doesn't show these poses in turn: p6, p7, p8`. It names, once each and in the card's order, every pose whose own row shows the left eye something else, or has a tilt that's no greater than the row above's.
+- A calibration sheet that's too fine to read is still written. Unless it has just one band, `calibrate` warns of the first of these that applies, with or without `--through`. Exactly at a limit there's no warning. The card's columns are its whole ribs times its columns to a rib, rounded down.
+  - A rib at the card's spacing has under 2.3 columns: `the printer is too coarse to tell neighboring bands apart`.
+  - The card has under 100 columns: `the card is too narrow to tell neighboring bands apart`.
+  - The step times the card's columns is less than the card's spacing, both in the card's unit: `the step is too fine to tell neighboring bands apart; use 0.016986 or more`. The number is the least step of up to six decimal places that gives no such warning, without trailing zeros. With very many bands, that step can take the outer ones out of range, or below two columns to a rib, and then it takes fewer `--bands`.
 - The ribs run down the card, so it tilts left and right, and the two eyes may see different poses.
 - A column whose center is exactly on the edge between two strips goes to the one on the right.
 - A strip's color is its pose's average across the whole rib, so detail narrower than a rib is blurred, however narrow it is.

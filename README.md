@@ -31,6 +31,8 @@ starts, and nothing can bring it back.
 Plastic is never quite what its label says. Print the calibration sheet with no scaling, and lay the
 plastic on it with the ribs upright. From your viewing distance, close one eye and tilt it. One band
 turns black all at once, while the others break into bars. Put that band's number on the `ribs` line.
+The true spacing is what the sheet reads from your seat. On a card that's nearly as wide as it's far
+away, the reading can be one band off.
 
 `--through` shows either sheet under plastic of another spacing. These show what to look for, and
 what happens if you don't:
@@ -65,6 +67,8 @@ A color's name can be any word that isn't itself a `#rrggbb` or `#rrggbbaa`.
 
 Later shapes cover earlier ones. `use` draws a layer or a pose from above, and layers can use layers.
 Its options go in that order, and any can be left out. `turn` is in degrees, clockwise.
+
+Level edges are printed crisp, so a level line that's thinner than a printer's dot can be lost.
 
 ## What's proved, and what's tested
 Proved, for every card:
