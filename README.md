@@ -27,6 +27,10 @@ A command won't write to its card file, under any name: `report a.card >> a.card
 leaves the card alone. **But with `> a.card`, the shell empties the card first,** before `ribbed`
 starts, and nothing can bring it back.
 
+A warning is a line on standard error that begins `ribbed: warning: `, and changes nothing else. Run
+`report` before you print: it warns if the lens doesn't show the left eye each pose in turn, and
+names those poses.
+
 ## Measuring the true spacing
 Plastic is never quite what its label says. Print the calibration sheet with no scaling, and lay the
 plastic on it with the ribs upright. From your viewing distance, close one eye and tilt it. One band

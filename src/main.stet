@@ -129,7 +129,9 @@ fn run(command: Command) {
   match command {
     :report(file) => {
       if leads_to(standard_output, file.path()) { fail reject(overwrite_message) }
-      print_text(report(read_card(file)))
+      job = report(read_card(file))
+      print_text(job.text)
+      warn(job.warning)
     }
     :print(file, options) => {
       card = read_card(file)
@@ -212,6 +214,11 @@ fn print_text(text: Str) {
   io.with_stdout(add => add(text)) catch e {
     fail Failure { exit_code: not_written, message: "the output is incomplete: {e}" }
   }
+}
+
+// A command calls this last, so that one that fails gives no warning.
+fn warn(warning: Text?) {
+  if warning is some(message) { io.print_error("ribbed: warning: {message}") }
 }
 
 // Whether writing to a standard stream would change the card, as after `>> CARD`. A pipe or a

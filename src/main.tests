@@ -60,6 +60,79 @@ test "the report shows all twelve poses under the example's lens" with scenarios
   })
 }
 
+// A card of empty poses, named from p1 up.
+fn card_with(poses: Int, dpi: Int, width: Str = "100", thickness: F64 = 1.07) -> Text {
+  settings = """
+    size {width} 5
+    ribs 40 lpi
+    lens radius 0.42 thickness {thickness} index 1.56
+    printer {dpi} dpi
+
+    """
+  settings + List.filled_by(poses, pose => "pose p{pose + 1}\n").join("")
+}
+
+test "a lens that shows every pose draws no warning, and #red can name a color" with scenarios {
+  with_cards(() => {
+    write_file("card", card_with(poses: 3, dpi: 600) + "color #red #ff0000\nrect #red 0 0 10 1\n")
+    expect run_command("report card") == CommandResult {
+      stdout: """
+        Ribs     157 at 40 lpi, each over 15.0000 columns
+        Poses    3, each with 5.00 columns to a rib
+        Lens     focuses 1.170 mm down, and the print is 1.070 mm down
+        Sweep    the poses repeat after 52.7 degrees
+
+         Tilt  Left eye  Ghosts  Right eye  Ghosts
+        -13.1  p1            1%  p2            13%
+         +4.5  p2            0%  p2            31%
+        +22.1  p3            1%  p1            37%
+
+        """,
+    }
+  })
+}
+
+test "the report warns of a lens that can't show the poses in turn" with scenarios {
+  set_time_limit(120s)
+  with_cards(() => {
+    write_file("card", card_with(poses: 12, dpi: 1440, thickness: 0.7))
+    expect run_command("report card") == CommandResult {
+      stdout: """
+        Ribs     157 at 40 lpi, each over 36.0000 columns
+        Poses    12, each with 3.00 columns to a rib
+        Lens     focuses 1.170 mm down, and the print is 0.700 mm down
+        Sweep    the poses repeat after 80.2 degrees
+
+         Tilt  Left eye  Ghosts  Right eye  Ghosts
+        -32.3  p1           51%  p2            60%
+        -25.7  p2           54%  p3            64%
+        -19.0  p3           65%  p4            73%
+         -7.4  p4           71%  p5            76%
+         +3.4  p5           76%  p9            74%
+         +1.1  p5           76%  p8            77%
+         +7.9  p8           76%  p9            71%
+         +5.6  p8           76%  p9            72%
+        +16.2  p9           71%  p10           64%
+        +28.0  p10          65%  p11           55%
+        +34.7  p11          54%  p12           43%
+        +41.3  p12          51%  p1            32%
+
+        """,
+      stderr: "ribbed: warning: the lens doesn't show these poses in turn: p6, p7, p8\n",
+    }
+  })
+}
+
+test "no other command warns of the lens" with scenarios {
+  command = each("print", "preview --size 16", "calibrate --bands 2", "rays")
+  with_cards(() => {
+    write_file("card", card_with(poses: 12, dpi: 1440, width: "3", thickness: 0.7))
+    expect run_command("report card").stderr.contains("warning")
+    result = run_command("{command} card -o out")
+    expect result.exit_code == 0 and not result.stderr.contains("warning")
+  })
+}
+
 test "a card that can't be used is explained" with scenarios {
   with_cards(() => {
     expect run_command("report coarse") == refusal

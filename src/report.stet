@@ -6,7 +6,17 @@ import ./rig { Rig, angle_to, rays_per_rib }
 import ./strips { Owner }
 import ./viewer { Eye, Tilt, max_tilt }
 
-pub fn report(card: Card) -> Text {
+pub data Report { text: Text, warning: Text? }
+
+// What the eyes see at one pose's tilt.
+data Row { tilt: Tilt, left: Impression, right: Impression }
+
+pub fn report(card: Card) -> Report {
+  rows = trace_rows(card)
+  Report { text: describe(card, rows), warning: lens_warning(card, rows) }
+}
+
+fn describe(card: Card, rows: [Row]) -> Text {
   columns_per_rib = card.strips.pitch.columns_per_rib()
   columns_per_pose = columns_per_rib / F64(card.poses.size)
   lens = card.plastic.lens
@@ -17,26 +27,50 @@ pub fn report(card: Card) -> Text {
     Lens     focuses {lens.focal_depth().to_fixed(3)} mm down, and the print is {lens.thickness.to_fixed(3)} mm down
     Sweep    the poses repeat after {sweep.to_fixed(1)} degrees
 
-    {tilt_table(card)}
+    {tilt_table(card, rows)}
     """
 }
 
-fn tilt_table(card: Card) -> Text {
+// Returns a row for each pose, in the card's order.
+fn trace_rows(card: Card) -> List<Row> {
   owners = card.strips.assign(card.ribs)
   rig = Rig(card, card.ribs, owners.size, card.plastic)
-  var rows: List<List<Text>> = [["Tilt", "Left eye", "Ghosts", "Right eye", "Ghosts"]]
-  for tilt in tilts_for_poses(card) {
-    var row: List<Text> = [viewer.tilt_label(tilt)]
-    for eye in Eye.all {
-      seen = impression(rig, owners, card.poses.size, eye, tilt)
-      row.push(if seen.pose is some(main) { card.poses[main].name } else { "(paper)" })
-      row.push("{(100 * seen.ghosts).to_fixed(0)}%")
+  tilts_for_poses(card).map(tilt => Row {
+    tilt,
+    left: impression(rig, owners, card.poses.size, :left, tilt),
+    right: impression(rig, owners, card.poses.size, :right, tilt),
+  })
+}
+
+fn tilt_table(card: Card, rows: [Row]) -> Text {
+  var lines: List<List<Text>> = [["Tilt", "Left eye", "Ghosts", "Right eye", "Ghosts"]]
+  for row in rows {
+    var cells: List<Text> = [viewer.tilt_label(row.tilt)]
+    for seen in [row.left, row.right] {
+      cells.push(if seen.pose is some(main) { card.poses[main].name } else { "(paper)" })
+      cells.push("{(100 * seen.ghosts).to_fixed(0)}%")
     }
 
-    rows.push(row)
+    lines.push(cells)
   }
 
-  unicode.format_table(rows, [:right, :left, :right, :left, :right])
+  unicode.format_table(lines, [:right, :left, :right, :left, :right])
+}
+
+fn lens_warning(card: Card, rows: [Row]) -> Text? {
+  // There's no warning just when the rows show the left eye every pose, in order, at rising tilts.
+  claim (result is none) == every pose in 0..rows.size {
+    rows[pose].left.pose == pose and every above in 0..pose { rows[above].tilt < rows[pose].tilt }
+  }
+
+  var names = List<Text>()
+  for pose, row in rows {
+    is_rising = pose == 0 or row.tilt > rows[pose - 1].tilt
+    if row.left.pose != pose or not is_rising { names.push(card.poses[pose].name) }
+  }
+
+  if names.is_empty() { return none }
+  "the lens doesn't show these poses in turn: {names.join(", ")}"
 }
 
 const every_tilt: List<Tilt> =

@@ -91,6 +91,18 @@ expect_exit 2 sh -c '"$0" report card >> card' "$PROGRAM"
 expect_text err 'the output would overwrite the card file'
 cmp card original
 
+# A warning that names scores of poses is one whole line, and a report that's lost has none.
+sed 's/^size .*/size 3 3/; s/1200 dpi/10000 dpi/; s/thickness [0-9.]*/thickness 0.7/; /^color/,$d' card > blurred
+seq -f 'pose the_acrobat_in_midair_%g' 240 >> blurred
+expect_exit 0 "$PROGRAM" report blurred
+names=$(tail -n 240 out | awk -v name=the_acrobat_in_midair_ '$2 != name NR || (NR > 1 && $1 + 0 <= above) {
+  printf "%s", comma name NR; comma = ", "
+} { above = $1 + 0 }')
+[ "${#names}" -gt 2000 ]
+echo "ribbed: warning: the lens doesn't show these poses in turn: $names" | cmp - err
+expect_exit 3 sh -c '"$0" report blurred > /dev/full' "$PROGRAM"
+if grep warning err; then exit 1; fi
+
 expect_exit 2 "$PROGRAM" report missing
 expect_text err 'no such file or folder'
 
