@@ -38,6 +38,9 @@ turns black all at once, while the others break into bars. Put that band's numbe
 The true spacing is what the sheet reads from your seat. On a card that's nearly as wide as it's far
 away, the reading can be one band off.
 
+`calibrate` warns if neighboring bands would look alike: if a rib has under 2.3 columns, if the card
+has under 100, or if the `--step` is too fine, and then it names the least step that will do.
+
 `--through` shows either sheet under plastic of another spacing. These show what to look for, and
 what happens if you don't:
 
@@ -91,6 +94,11 @@ Proved, for every card:
   command line out of a card is only tested.
 - **A calibration band doesn't drift.** The share of white that's worked out for a column is exactly
   that of the ideal band. Turning it into a gray, placing it and labeling the band are only tested.
+- **The report has no warning exactly when** its rows show the left eye every pose, in order, at
+  rising tilts. Tracing the rows, printing them and naming the poses are only tested.
+- **An advised step is the least that will do.** It draws no warning, and any smaller one draws the
+  same advice. With no warning, the step times the card's columns is at least its spacing. The
+  limits of 2.3 and 100 columns, and printing the warnings, are only tested.
 
 The proofs begin once the card file's lines have been read, and end at the rows of dots. They don't
 rule out a crash: indexes and arithmetic that aren't proved safe are checked as the program runs.
@@ -105,6 +113,7 @@ Only tested:
   lines is compared with a large one. The report's tilts are tried on many lenses, with up to 24 poses.
 - **That the evenest band has the plastic's spacing,** in both units, at the default step, through a
   sweep of tilts, and from 2.3 to 30 columns to a rib. NOTES.md says where it's less exact.
+- **That no command changes the card through a redirection,** of either stream, under five names.
 - **That a failed run leaves no half picture,** under the output's name with a kill, a power loss
   or a failing disk, and under any name with Ctrl-C.
 

@@ -33,6 +33,9 @@ pub type Calibration {
 // The steps lead to a spacing that's zero or less, or too large.
 pub data StepTooLarge {}
 
+// A card needs this many columns for neighboring bands to look different.
+const least_columns = 100
+
 // In the units of an Exact, from the smallest up.
 const round_steps: List<Int> = List.filled_by(27, at => [1, 2, 5][at % 3] * 10.pow(at / 3))
 
@@ -40,13 +43,65 @@ const round_steps: List<Int> = List.filled_by(27, at => [1, 2, 5][at % 3] * 10.p
 // than a column. The printer's own dots would then decide which band looks the most even.
 pub fn default_step(card: Card) -> Amount {
   amount = card.spacing.amount.units
-  columns = card.ribs * card.strips.pitch.columns / card.strips.pitch.ribs
+  columns = columns_across(card)
   wanted = round_steps.last_where(step => step * 5 * max(card.ribs, 100) <= amount) else 1
-  finest = round_steps.first_where(step => step * max(columns, 100) >= amount) else {
+  finest = round_steps.first_where(step => step * max(columns, least_columns) >= amount) else {
     panic("the steps go past a hundredth of any spacing")
   }
 
   Exact.units(max(wanted, finest))
+}
+
+// Returns how many whole columns are under the card's whole ribs.
+fn columns_across(card: Card) -> Int {
+  pitch = card.strips.pitch
+  card.ribs * pitch.columns / pitch.ribs
+}
+
+// Why a sheet's neighboring bands would look alike.
+pub type Warning = coarse_printer | narrow_card | fine_step(least: Amount)
+
+pub fn Warning.explanation(self) -> Text {
+  match self {
+    :coarse_printer => "the printer is too coarse to tell neighboring bands apart"
+    :narrow_card => "the card is too narrow to tell neighboring bands apart"
+    :fine_step(least) => "the step is too fine to tell neighboring bands apart; "
+      + "use {least.text().without_trailing_zeros()} or more"
+  }
+}
+
+pub fn warning_for(card: Card, count: BandCount, step: Amount) -> Warning? {
+  if count == 1 { return none }
+
+  // A rib needs 2.3 columns.
+  if 10 * card.strips.pitch.columns < 23 * card.strips.pitch.ribs { return :coarse_printer }
+  columns = columns_across(card)
+  if columns < least_columns { return :narrow_card }
+
+  // A step has to slip by a column across the card.
+  least = Exact.units(card.spacing.amount.units.ceil_div(columns))
+  if step < least { :fine_step(least) } else { none }
+}
+
+// The step that a warning advises draws no warning, and any smaller one draws that same advice.
+pub proof fn advice_is_least(card: Card, count: BandCount, step: Amount, other: Amount) {
+  claim if warning_for(card, count, step) is :fine_step(least) {
+    step < least
+      and warning_for(card, count, other) == if other < least { :fine_step(least) } else { none }
+  }
+}
+
+// With no warning, a step slips by at least a column across the card.
+pub proof fn unwarned_bands_differ(card: Card, count: BandCount, step: Amount) {
+  require count > 1, warning_for(card, count, step) is none
+
+  spec pitch = card.spacing.pitch(card.dpi)
+  claim step.units * card.ribs * pitch.columns >= card.spacing.amount.units * pitch.ribs
+
+  spec columns = columns_across(card)
+  prove columns * pitch.ribs <= card.ribs * pitch.columns
+  prove step.units * columns >= card.spacing.amount.units
+  prove step.units * columns * pitch.ribs <= step.units * card.ribs * pitch.columns
 }
 
 // The middle band has the card's own spacing.

@@ -192,3 +192,55 @@ test "a refusal asks for the lowest resolution that prints the sheet" (count: Fe
     none => expect count <= 2  // With more, some band is finer than the card.
   }
 }
+
+test "exactly at a limit there's no warning" {
+  // A rib has 2.3 columns at 92 dpi.
+  expect warning_for(two_pose_card("100", each("40 lpi", "0.635 mm"), 92), 2, 0.5) is none
+  expect warning_for(two_pose_card("100", each("40.000001 lpi", "0.634999 mm"), 92), 2, 0.5)
+    == :coarse_printer
+
+  // These 40 ribs have 100 columns, and then 99.999998.
+  expect warning_for(two_pose_card("25.5", "40 lpi", 100), 2, 0.4) is none
+  expect warning_for(two_pose_card("25.5", "40.000001 lpi", 100), 2, 0.5) == :narrow_card
+  expect warning_for(two_pose_card("25.5", "40 lpi", 100), 2, 0.399999) == :fine_step(0.4)
+}
+
+test "only the first warning that applies is given, and none for one band" {
+  (width, dpi, warning) = each(
+    ("4", 90, Warning.coarse_printer),
+    ("4", 600, Warning.narrow_card),
+    ("100", 600, Warning.fine_step(0.016986)),
+  )
+  card = two_pose_card(width, "40 lpi", dpi)
+  expect warning_for(card, 2, 0.000001) == warning
+  expect warning_for(card, 1, 0.000001) is none
+}
+
+type Millimeters = Int where 1 <= it <= 400
+type Millionths = Int where 0 <= it <= 99_999
+
+test "the advised step is the least that slips a column, and the default is never too fine" (
+  width: Millimeters,
+  dpi: Resolution,
+  extra: Millionths,
+) {
+  // A rib is `over / under` inches wide.
+  (ribs, units, over, under) = each(
+    ("40.{extra.zero_pad(6)} lpi", 40_000_000 + extra, 1_000_000, 40_000_000 + extra),
+    ("0.6{extra.zero_pad(5)} mm", 600_000 + extra, 600_000 + extra, 25_400_000),
+  )
+  card = two_pose_card("{width}", ribs, dpi)
+  columns = card.ribs * dpi * over / under
+  warning = warning_for(card, 3, 0.000001)
+  if columns < 100 {
+    expect warning == :narrow_card
+    return
+  }
+
+  advice = (warning else panic("a millionth is too fine")).explanation()
+  least = advice.words().filter_map(word => Exact.read(word))[0]
+  expect (least.units - 1) * columns < units <= least.units * columns
+  expect warning_for(card, 3, least) is none
+  expect warning_for(card, 3, least - 0.000001) == warning
+  expect warning_for(card, 3, default_step(card)) is none
+}

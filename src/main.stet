@@ -176,6 +176,8 @@ fn calibrate(file: cli.File, options: CalibrateOptions) {
   } else {
     save_sheet(sheet, card, file, options.out)
   }
+
+  warn(calibration.warning_for(card, options.bands, step)?.explanation())
 }
 
 // PPM has no place for a resolution, so the card maker has to be told how large to print it.

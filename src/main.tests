@@ -384,6 +384,51 @@ test "the calibration sheet takes a step and a number of bands" with scenarios {
   })
 }
 
+// Returns what `calibrate` says of three bands, apart from the size to print them at.
+fn calibration_warnings(card: Str, options: Str) -> List<Text> {
+  write_file("card", card)
+  result = run_command("calibrate card -o out --bands 3 {options}".trim())
+  expect result.exit_code == 0 and result.stdout == "" and saved_picture_starts_with("P6\n")
+  result.stderr.lines().filter(line => not line.starts_with("out: print")).map(line => Text(line))
+}
+
+test "a sheet that's too fine to read is saved with a warning" with scenarios {
+  in_mm = card_with(poses: 2, dpi: 500, width: "25.4").replace("40 lpi", "0.635 mm")
+  too_fine = "the step is too fine to tell neighboring bands apart"
+  (card, options, warning) = each(
+    (
+      card_with(poses: 2, dpi: 90),
+      "--step 0.000001",
+      "the printer is too coarse to tell neighboring bands apart",
+    ),
+    (
+      card_with(poses: 2, dpi: 600, width: "4"),
+      "",
+      "the card is too narrow to tell neighboring bands apart",
+    ),
+    (card_with(poses: 2, dpi: 600), "--step 0.016985", "{too_fine}; use 0.016986 or more"),
+    (in_mm, "--step 0.001 --through 0.635", "{too_fine}; use 0.00127 or more"),
+  )
+  with_cards(() => {
+    expect calibration_warnings(card, options) == ["ribbed: warning: {warning}"]
+  })
+}
+
+test "a step that slips exactly one column draws no warning" with scenarios {
+  with_cards(() => {
+    expect calibration_warnings(card_with(poses: 2, dpi: 400, width: "25.4"), "--step 0.1") == []
+  })
+}
+
+test "a sheet that isn't saved draws no warning" with scenarios {
+  with_cards(() => {
+    expect run_command("calibrate card -o lost/out --step 0.000001")
+      == CommandResult { exit_code: 3, stderr: "ribbed: \"lost/out\": no such file or folder\n" }
+    expect run_command("calibrate card -o out --step 0.000001 --through 1")
+      == rejection("--through: 1 lpi isn't within a factor of 2 of the card's 40 lpi")
+  })
+}
+
 fn saved_picture_starts_with(header: Str) -> Bool {
   read_file_bytes("out") is some(bytes) and bytes.starts_with(header)
 }
