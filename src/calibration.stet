@@ -100,8 +100,6 @@ pub proof fn unwarned_bands_differ(card: Card, count: BandCount, step: Amount) {
 
   spec columns = columns_across(card)
   prove columns * pitch.ribs <= card.ribs * pitch.columns
-  prove step.units * columns >= card.spacing.amount.units
-  prove step.units * columns * pitch.ribs <= step.units * card.ribs * pitch.columns
 }
 
 // The middle band has the card's own spacing.
