@@ -96,9 +96,10 @@ Proved, for every card:
   that of the ideal band. Turning it into a gray, placing it and labeling the band are only tested.
 - **The report has no warning exactly when** its rows show the left eye every pose, in order, at
   rising tilts. Tracing the rows, printing them and naming the poses are only tested.
-- **An advised step is the least that will do.** It draws no warning, and any smaller one draws the
-  same advice. With no warning, the step times the card's columns is at least its spacing. The
-  limits of 2.3 and 100 columns, and printing the warnings, are only tested.
+- **The step that a warning advises draws no warning,** and any smaller one draws the same
+  advice. If a sheet of several bands has no warning, its step slips by at least a column across
+  the card's ribs. That the advice asks for no more than that, the limits of 2.3 and 100 columns,
+  and printing the warnings are only tested.
 
 The proofs begin once the card file's lines have been read, and end at the rows of dots. They don't
 rule out a crash: indexes and arithmetic that aren't proved safe are checked as the program runs.
