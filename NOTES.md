@@ -1,7 +1,7 @@
 # Notes
 
 ## Open questions about the spec
-There are none.
+- Should `impose` warn when the paper is too wide for its whole frame to turn dark at once? The stripes repeat at the card's spacing, as asked, but steep lines of sight fan out less than that allows for. So on paper that's wider than the viewer's distance, the frame's far ends can stay light when the plastic is lined up. The copies aren't affected. For now there's no warning, and README.md says to go by the middle.
 
 ## Rules that must always hold
 1. Strips never drift. However far across the sheet, each one is within half a printer column of where the rib spacing puts it.
@@ -12,12 +12,15 @@ There are none.
 6. The calibration band that looks even through my plastic is labeled with my plastic's spacing, unless the sheet came with a warning. On a card that's nearly as wide as it's far away, it can be one band off.
 7. No command's output ever changes my card file, and a failed run never leaves half a picture.
 8. The step that a warning advises draws no warning, and a millionth less does.
+9. Every copy's print is what `print` writes, dot for dot. No bleed, mark or frame ever covers it.
+10. However many are side by side, each copy sits under the plastic as a single card does, within half a dot.
+11. In the bleed too, every column belongs to exactly one pose, and strips never drift from their own copy's edge.
 
 ## Other rules
 - The true spacing, for the `ribs` line, is what the calibration sheet reads from the viewer's seat. From arm's length, that's about 0.15% wider than a microscope would measure. The print repeats at exactly that spacing, and the simulation narrows the plastic until the two are in step at the card's edges, seen from straight ahead.
 - The print is trimmed to whole ribs, equally on both sides.
 - A rib that's just too narrow, as with 7.999 columns for 8 poses, is refused at any width of card.
-- The calibration sheet may have gray columns, where a band's edge runs through one. Rule 2 is only about the print.
+- The calibration sheet and the paper's frame may have gray columns, where an edge runs through one. Such a column has its white share of white's light. Rules 2 and 11 are only about the print and its bleed.
 - Level edges stay crisp. A row of dots shows the drawing along the row's center, so a level line that's thinner than a dot is either a whole dot thick or lost.
 - A warning is one line on standard error that begins `ribbed: warning: `. It comes only when the command succeeds, and changes no picture, table or exit code.
 - A lens that can't show the poses isn't refused. `report`, and no other command, warns `the lens doesn't show these poses in turn: p6, p7, p8`. It names, once each and in the card's order, every pose whose own row shows the left eye something else, or has a tilt that's no greater than the row above's.
@@ -43,4 +46,12 @@ There are none.
 - A lens's radius is at least half a rib's width, its thickness is more than its grooves' depth, and its index is above 1 and at most 4.
 - The viewer's distance is at least the card's width, and at least twice the gap between the eyes.
 - `--through` is in the card's unit, and within a factor of 2 of its spacing.
-- Limits: 2,000 mm a side, 10,000 dpi, a spacing up to 1,000, six decimal places in a size or a spacing, other numbers up to a million, a million poses, and a million shapes with 20 million points between them, counting each `use`. A view is 16 to 4,000 pixels, and a sheet has up to 1,000 bands.
+- `impose` rounds the paper down to whole dots. It rounds the bleed, the 3 mm border and the 5 mm frame up, each by itself.
+- A strip in the bleed has the color that its pose has under the print's nearest rib. Above and below, the top and bottom rows repeat, corners included.
+- A crop mark is as thick as a rib at the card's spacing, rounded up to a dot. It runs from the bleed's edge to the border's, and is cut off where it would leave the border. If the bleed is thinner than the marks, a corner's two meet.
+- Down the paper, the copies' borders touch. Across it, they repeat at the least whole number of the plastic's own ribs that's at least a copy's dots, with its bleed and border. Those are the narrower ribs that the preview simulates for this card, whatever the paper's width.
+- Copies are counted before they're moved to whole dots. So one that's a fraction of a dot too many for the frame is left out, even if rounding would have squeezed it in.
+- The group is centered, taking a print's width as exactly its ribs at the card's spacing. Then each copy moves to the nearest dot. Half a dot goes right, or down.
+- The frame is black under the middle quarter of each rib, at the card's spacing. At the picture's exact middle it has a groove or a crest, whichever the plastic has when it's lined up on the copies.
+- Paper with no room for a copy is refused, with or without `-o`. The message names the least whole millimeters that would do on both sides, even if that's over the limit for paper.
+- Limits: 2,000 mm a side of a card or of paper, 10,000 dpi, a spacing up to 1,000, six decimal places in a size, a bleed or a spacing, other numbers up to a million, a million poses, and a million shapes with 20 million points between them, counting each `use`. A view is 16 to 4,000 pixels, and a sheet has up to 1,000 bands.
