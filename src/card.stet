@@ -138,9 +138,7 @@ fn set_once<T>(edit setting: T?, take value: T, words: Words) {
 fn read_size(edit words: Words) -> (Side, Side) { (read_side(edit words), read_side(edit words)) }
 
 fn read_side(edit words: Words) -> Side {
-  words.next("millimeters above 0 and up to 2000, to at most 6 places", word => {
-    Side.of(try Exact.read(word))
-  })
+  words.next("millimeters above 0 and up to 2000, to at most 6 places", spacing.read_side)
 }
 
 fn read_spacing(edit words: Words) -> Spacing {

@@ -8,7 +8,7 @@ import ./shapes { Shape }
 import ./spacing
 import ./strips { Owner, is_within_half }
 
-pub type Print { card: read Card, pub readonly owners: List<Owner> }
+pub type Print { pub readonly card: read Card, pub readonly owners: List<Owner> }
   // Each column is in its owner's ideal strip, under one of the card's ribs.
   claim every column in 0..@owners.size {
     @owners[column].rib < @card.ribs

@@ -8,6 +8,7 @@ import ./calibration { BandCount, Calibration, StepTooLarge }
 import ./card { Card, Refusal }
 import ./diagram { diagram }
 import ./interlace { Print }
+import ./layout { Bleed, Layout, Paper }
 import ./lens { Plastic }
 import ./preview { Preview, ViewSize }
 import ./raster { Raster }
@@ -64,6 +65,8 @@ type Command =
   // write a sheet for measuring the true spacing, as PPM
   | calibrate(card: cli.File, CalibrateOptions)
   | rays(card: cli.File, RaysOptions)  // draw the rays through one rib, as SVG
+  // fill the paper with copies to line up and cut, as PPM
+  | impose(card: cli.File, ImposeOptions)
 
 data PrintOptions {
   out: cli.File,  // where to save it
@@ -88,7 +91,13 @@ data RaysOptions {
   tilt: Tilt = 0,  // the card's tilt
 }
 
+data ImposeOptions {
+  paper: Paper,      // the millimeters that the printer can reach, as in 287x200
+  bleed: Bleed = 2,  // how far the strips go on around each copy
+}
+
 Command is cli.Cli
+ImposeOptions is cli.Cli { paper as "--paper SIZE", bleed as "--bleed MM" }
 RaysOptions is cli.Cli { out as "-o --out FILE", tilt as "--tilt DEGREES" }
 PreviewOptions is cli.Cli { out as "-o --out FILE", tilts as "--tilt DEGREES" }
 CalibrateOptions is cli.Cli { out as "-o --out FILE" }
@@ -110,7 +119,7 @@ fn read_card(file: cli.File) -> Card {
 
   Card.read(text) catch problem {
     fail match problem {
-      Refusal(refusal) => refuse(refusal)
+      Refusal(refusal) => refuse(refusal.explanation())
       Mistake(mistake) => {
         line = if mistake.line_number is some(number) { ":{number}" } else { "" }
         reject("{file.text()}{line}: {mistake.message}")
@@ -121,9 +130,7 @@ fn read_card(file: cli.File) -> Card {
 
 fn reject(message: Str) -> Failure { Failure { exit_code: bad_input, message } }
 
-fn refuse(refusal: Refusal) -> Failure {
-  Failure { exit_code: refused, message: "refused: {refusal.explanation()}" }
-}
+fn refuse(reason: Str) -> Failure { Failure { exit_code: refused, message: "refused: {reason}" } }
 
 fn run(command: Command) {
   match command {
@@ -143,6 +150,7 @@ fn run(command: Command) {
       svg = diagram(read_card(file), options.tilt)
       save(file, options.out, add => add(svg))
     }
+    :impose(file, options) => impose(file, options)
   }
 }
 
@@ -164,7 +172,7 @@ fn calibrate(file: cli.File, options: CalibrateOptions) {
   step = options.step else calibration.default_step(card)
   sheet = Calibration(card, options.bands, step) catch problem {
     fail match problem {
-      Refusal(refusal) => refuse(refusal)
+      Refusal(refusal) => refuse(refusal.explanation())
       StepTooLarge(_) => reject("the bands' spacings have to stay above 0 and up to 1000")
     }
   }
@@ -178,6 +186,16 @@ fn calibrate(file: cli.File, options: CalibrateOptions) {
   }
 
   warn(calibration.warning_for(card, options.bands, step)?.explanation())
+}
+
+fn impose(file: cli.File, options: ImposeOptions) {
+  if leads_to(standard_output, file.path()) { fail reject(overwrite_message) }
+  card = read_card(file)
+  copies = Layout(card, options.paper, options.bleed) catch no_room {
+    fail refuse(no_room.explanation())
+  }
+
+  print_text(copies.plan())
 }
 
 // PPM has no place for a resolution, so the card maker has to be told how large to print it.
@@ -233,8 +251,8 @@ fn leads_to(stream: Path, card_path: Path) -> Bool {
 
 fn Command.card_file(self) -> cli.File {
   match self {
-    :report(file) | :print(file, _) | :preview(file, _) | :calibrate(file, _) | :rays(file, _) =>
-      file
+    :report(file) | :print(file, _) | :preview(file, _) | :calibrate(file, _) => file
+    :rays(file, _) | :impose(file, _) => file
   }
 }
 

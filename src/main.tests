@@ -592,3 +592,111 @@ test "the rays are saved as SVG" with scenarios {
     expect read_file("out") is some(svg) and svg.starts_with("<svg") and svg.contains("+12.0°")
   })
 }
+
+fn inch_card() -> Text { card_with(poses: 3, dpi: 254).replace("100 5", "25.4 25.4") }
+
+fn plan_for(card: Str, options: Str) -> Text {
+  write_file("card", card)
+  before = file_names()
+  result = run_command("impose card {options}")
+  expect result.exit_code == 0 and result.stderr == "" and file_names() == before
+  result.stdout
+}
+
+test "the plan says where each acrobat goes" with scenarios {
+  card = card_with(poses: 8, dpi: 1200).replace("100 5", "100 70").replace("40 lpi", "40.05 lpi")
+    + "viewer distance 600 eyes 63"
+  with_cards(() => {
+    expect plan_for(card, "--paper 287x200") == """
+      Paper    13559 x 9448 dots at 1200 dpi
+      Copies   4, 2 across and 2 down
+      Columns  1824-6527 7031-11734
+      Rows     1179-4486 4961-8268
+
+      """
+    expect plan_for(card, "--paper 480x320") == """
+      Paper    22677 x 15118 dots at 1200 dpi
+      Copies   12, 4 across and 3 down
+      Columns  1175-5878 6383-11086 11590-16293 16798-21501
+      Rows     2123-5430 5905-9212 9687-12994
+
+      """
+  })
+}
+
+test "the paper may be wider than the viewer's distance, and have no bleed" with scenarios {
+  settings = """
+    size 148 105
+    ribs 1.27 mm
+    lens radius 0.9 thickness 2.4 index 1.57
+    printer 720 dpi
+    viewer distance 300 eyes 63
+
+    """
+  card = settings + List.filled_by(12, pose => "pose p{pose + 1}\n").join("")
+  with_cards(() => {
+    expect plan_for(card, "--paper 500x240 --bleed 0") == """
+      Paper    14173 x 6803 dots at 720 dpi
+      Copies   6, 3 across and 2 down
+      Columns  628-4803 4999-9174 9369-13544
+      Rows     339-3315 3488-6464
+
+      """
+  })
+}
+
+test "a copy can fill the frame exactly, and half a dot goes right and down" with scenarios {
+  with_cards(() => {
+    expect plan_for(inch_card(), "--paper 45.4x45.4") == """
+      Paper    454 x 454 dots at 254 dpi
+      Copies   1, 1 across and 1 down
+      Columns  100-353
+      Rows     100-353
+
+      """
+    expect plan_for(inch_card(), "--paper 45.5x81.1") == """
+      Paper    455 x 811 dots at 254 dpi
+      Copies   2, 1 across and 2 down
+      Columns  101-354
+      Rows     102-355 456-709
+
+      """
+  })
+}
+
+test "paper with no room for a copy is refused" with scenarios {
+  paper = each("45.399999x200", "200x45.399999", "0.000001x0.000001")
+  with_cards(() => {
+    write_file("card", inch_card())
+    expect run_command("impose card --paper {paper}") == CommandResult {
+      exit_code: 1,
+      stderr: "ribbed: refused: the paper has no room for a copy. That takes 46x46 or more\n",
+    }
+  })
+}
+
+test "a card that the printer can't do gets no plan" with scenarios {
+  with_cards(() => {
+    expect run_command("impose coarse --paper 287x200") == refusal
+  })
+}
+
+fn expect_complaint_about(option: Str, command: Str) {
+  result = run_command(command)
+  expect result.exit_code == 2 and result.stdout == "" and result.stderr.lines()[0].contains(option)
+}
+
+test "a missing or bad paper, or a bad bleed, is a mistake" with scenarios {
+  with_cards(() => {
+    expect_complaint_about("--paper", "impose card")
+    for paper in "287 287x x200 0x200 287x-1 2000.000001x9 9x9x9 9.0000001x9 A4".words() {
+      expect_complaint_about("--paper", "impose card --paper {paper}")
+    }
+
+    for bleed in "-0.000001 20.000001 nan 2mm".words() {
+      expect_complaint_about("--bleed", "impose card --paper 287x200 --bleed {bleed}")
+    }
+
+    expect run_command("impose card --paper 2000x2000 --bleed 20").exit_code == 0
+  })
+}

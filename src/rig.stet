@@ -46,7 +46,7 @@ pub fn Rig.new(card: Card, sheet_ribs: Int, columns: Int, actual: Plastic) -> Ri
 // A spacing is as seen from the viewer's seat. Lines of sight fan out on their way down to the
 // print, so the ribs themselves are closer together, by this factor. It's measured at the
 // plastic's edge, since steep lines fan out less than those near the middle.
-fn fanning_across(card: Card) -> F64 {
+pub fn fanning_across(card: Card) -> F64 {
   lens = card.plastic.lens
   near_middle = 1 + lens.thickness / lens.index / card.viewer.distance
   edge = spacing.to_float(card.width) / 2 / near_middle

@@ -53,6 +53,7 @@ try_streams() {
 
 try_streams 0 prints 'report CARD'
 try_streams 0 prints 'report CARD --help'
+try_streams 0 prints 'impose CARD --paper 40x30'
 for saver in print 'preview --size 16' 'calibrate --bands 2 --step 1' rays; do
   try_streams 0 quiet "$saver CARD -o picture"
   try_streams 0 prints "$saver CARD -o /dev/stdout"
