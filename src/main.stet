@@ -7,6 +7,7 @@ import tasks
 import ./calibration { BandCount, Calibration, StepTooLarge }
 import ./card { Card, Refusal }
 import ./diagram { diagram }
+import ./imposition { Imposition }
 import ./interlace { Print }
 import ./layout { Bleed, Layout, Paper }
 import ./lens { Plastic }
@@ -94,10 +95,15 @@ data RaysOptions {
 data ImposeOptions {
   paper: Paper,      // the millimeters that the printer can reach, as in 287x200
   bleed: Bleed = 2,  // how far the strips go on around each copy
+  out: cli.File?,    // where to save it, in place of printing the plan
 }
 
 Command is cli.Cli
-ImposeOptions is cli.Cli { paper as "--paper SIZE", bleed as "--bleed MM" }
+
+ImposeOptions is cli.Cli {
+  paper as "--paper SIZE", bleed as "--bleed MM", out as "-o --out FILE"
+}
+
 RaysOptions is cli.Cli { out as "-o --out FILE", tilt as "--tilt DEGREES" }
 PreviewOptions is cli.Cli { out as "-o --out FILE", tilts as "--tilt DEGREES" }
 CalibrateOptions is cli.Cli { out as "-o --out FILE" }
@@ -189,13 +195,19 @@ fn calibrate(file: cli.File, options: CalibrateOptions) {
 }
 
 fn impose(file: cli.File, options: ImposeOptions) {
-  if leads_to(standard_output, file.path()) { fail reject(overwrite_message) }
+  if options.out is none and leads_to(standard_output, file.path()) {
+    fail reject(overwrite_message)
+  }
+
   card = read_card(file)
   copies = Layout(card, options.paper, options.bleed) catch no_room {
     fail refuse(no_room.explanation())
   }
 
-  print_text(copies.plan())
+  match options.out {
+    some(out) => save_sheet(Imposition(copies), card, file, out)
+    none => print_text(copies.plan())
+  }
 }
 
 // PPM has no place for a resolution, so the card maker has to be told how large to print it.

@@ -7,6 +7,7 @@ import tasks
 import unix { SignalKind }
 import ./color { Pixel }
 import ./optics_model { expect_preview_of }
+import ./paper_model { PaperModel }
 import ./pictures { Picture }
 import ./samples { initials, traffic_light }
 
@@ -288,11 +289,17 @@ test "every dot of a print is right" (
 }
 
 // The commands that save a picture.
-type Saver = print | preview | calibrate | rays
+table Saver | command: Str {
+  print     | "print"
+  preview   | "preview"
+  calibrate | "calibrate"
+  rays      | "rays"
+  impose    | "impose --paper 46x23"
+}
 
 test "a refused job writes nothing" (saver: Saver) with scenarios {
   with_cards(() => {
-    expect run_command("{saver.name} coarse -o out") == refusal
+    expect run_command("{saver.command} coarse -o out") == refusal
     expect read_file_bytes("out") is none
   })
 }
@@ -324,7 +331,7 @@ test "a refused calibration sheet names the printer that all of its bands need" 
 
 test "the card file isn't overwritten" (saver: Saver) with scenarios {
   with_cards(() => {
-    expect run_command("{saver.name} card -o ./card")
+    expect run_command("{saver.command} card -o ./card")
       == rejection("the output would overwrite the card file")
     expect read_file("card") == traffic_light
   })
@@ -351,6 +358,7 @@ test "whatever fails, an earlier picture is kept or replaced whole" with scenari
         "preview card -o out --size 16 --tilt 0",
         "calibrate card -o out --bands 1",
         "rays card -o out",
+        "impose card -o out --paper 19x20 --bleed 0",
       )
     )
   })
@@ -364,7 +372,7 @@ test "a command that's stopped as it saves leaves nothing behind" (saver: Saver)
     write_file("out", "an earlier picture")
     before = file_names()
     main_host().set_disk_fault(:slow(1s))
-    command = start_command("{saver.name} card -o out")
+    command = start_command("{saver.command} card -o out")
     _ = tasks.sleep(500ms)
     expect file_names().size == before.size + 1
 
@@ -666,12 +674,15 @@ test "a copy can fill the frame exactly, and half a dot goes right and down" wit
 
 test "paper with no room for a copy is refused" with scenarios {
   paper = each("45.399999x200", "200x45.399999", "0.000001x0.000001")
+  saving = each("", " -o out")
   with_cards(() => {
     write_file("card", inch_card())
-    expect run_command("impose card --paper {paper}") == CommandResult {
+    expect run_command("impose card --paper {paper}{saving}") == CommandResult {
       exit_code: 1,
       stderr: "ribbed: refused: the paper has no room for a copy. That takes 46x46 or more\n",
     }
+
+    expect read_file_bytes("out") is none
   })
 }
 
@@ -699,4 +710,51 @@ test "a missing or bad paper, or a bad bleed, is a mistake" with scenarios {
 
     expect run_command("impose card --paper 2000x2000 --bleed 20").exit_code == 0
   })
+}
+
+test "the paper is saved with its size, and no plan" with scenarios {
+  with_cards(() => {
+    write_file("card", inch_card())
+    expect run_command("impose card --paper 90x50.05 --bleed 1.5 -o out")
+      == CommandResult { stderr: "out: print its 900 x 500 dots at 254 dpi, with no scaling\n" }
+    expect saved_picture_starts_with("P6\n900 500\n")
+  })
+}
+
+fn expect_marked_paper(card: MarkedCard, paper: Str, bleed_tenths: Int) {
+  file = card.file().replace("distance 2000", "distance 130")
+  options = "--paper {paper} --bleed {F64(bleed_tenths) / 10}"
+  model = PaperModel { print: picture_from(file, "print"), plan: plan_for(file, options) }
+  model.expect_picture(picture_from(file, "impose", options))
+}
+
+type FewPoses = Int where 1 <= it <= 3
+
+// A rib is from 1 to 5 mm, so that it can be wider than the bleed, and the border too.
+test "every dot of the paper is right" (
+  fine: Millionths,
+  is_lpi: Bool,
+  poses: FewPoses,
+  spare_dpi: Percent,
+  bleed: Percent,
+  wider: Percent,
+  higher: Percent,
+) with scenarios {
+  set_time_limit(120s)
+  millionths = if is_lpi { 5_100_000 + 20 * fine } else { 1_000_000 + 4 * fine }
+  card = MarkedCard {
+    width_tenths: 103,
+    millionths,
+    is_lpi,
+    dpi: 26 * poses + spare_dpi / 5,
+    poses,
+  }
+
+  with_cards(() => expect_marked_paper(card, "{45 + wider / 2}x{40 + higher / 10}", bleed / 2))
+}
+
+test "every dot is right with a fine printer, or the widest bleed" with scenarios {
+  (dpi, paper, bleed_tenths) = each((401, "60x32", 15), (401, "45x24", 0), (121, "121x58", 200))
+  card = MarkedCard { width_tenths: 60, millionths: 40_070_000, is_lpi: true, dpi, poses: dpi / 40 }
+  with_cards(() => expect_marked_paper(card, paper, bleed_tenths))
 }

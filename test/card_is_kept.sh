@@ -54,13 +54,14 @@ try_streams() {
 try_streams 0 prints 'report CARD'
 try_streams 0 prints 'report CARD --help'
 try_streams 0 prints 'impose CARD --paper 40x30'
-for saver in print 'preview --size 16' 'calibrate --bands 2 --step 1' rays; do
+for saver in print 'preview --size 16' 'calibrate --bands 2 --step 1' rays 'impose --paper 40x30'; do
   try_streams 0 quiet "$saver CARD -o picture"
   try_streams 0 prints "$saver CARD -o /dev/stdout"
 done
 
 # A refusal, a failed save, and mistakes in the command line.
 try_streams 1 quiet 'calibrate CARD -o picture --bands 3 --step 1'
+try_streams 1 quiet 'impose CARD -o picture --paper 9x9'
 try_streams 3 quiet 'print CARD -o lost/picture'
 try_streams 2 quiet 'print CARD'
 try_streams 2 quiet 'CARD'
