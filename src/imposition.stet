@@ -1,4 +1,5 @@
 // The picture that fills the paper with copies of a print.
+import ./bleed
 import ./color { Pixel }
 import ./layout { Layout }
 import ./raster { Raster }
@@ -14,9 +15,14 @@ pub Imposition is Raster {
 
   fn row(self, y: Int) -> List<Pixel> {
     var row = List.filled(@layout.width, color.white)
-    top = @layout.tops.first_where(top => top <= y < top + @layout.print.height()) else return row
-    dots = @layout.print.row(y - top)
-    for left in @layout.lefts { row[left..left + dots.size].copy_from(dots) }
+    margin = @layout.bleed
+    height = @layout.print.height()
+    top = @layout.tops.first_where(top => -margin <= y - top < height + margin) else return row
+    dots = bleed.row(@layout.print, margin, y - top)
+    for left in @layout.lefts {
+      row[left - margin..left - margin + dots.size].copy_from(dots)
+    }
+
     row
   }
 }

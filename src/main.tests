@@ -724,7 +724,16 @@ test "the paper is saved with its size, and no plan" with scenarios {
 fn expect_marked_paper(card: MarkedCard, paper: Str, bleed_tenths: Int) {
   file = card.file().replace("distance 2000", "distance 130")
   options = "--paper {paper} --bleed {F64(bleed_tenths) / 10}"
-  model = PaperModel { print: picture_from(file, "print"), plan: plan_for(file, options) }
+  model = PaperModel {
+    print: picture_from(file, "print"),
+    plan: plan_for(file, options),
+    dpi: card.dpi,
+    bleed_tenths,
+    rib_dots: (10 * card.dpi * card.rib_width().0, 254 * card.rib_width().1),
+    ribs: card.ribs(),
+    poses: card.poses,
+  }
+
   model.expect_picture(picture_from(file, "impose", options))
 }
 

@@ -3,7 +3,15 @@
 import ./color { Pixel }
 import ./pictures { Picture }
 
-pub data PaperModel { print: Picture, plan: Text }
+pub data PaperModel {
+  print: Picture,
+  plan: Text,
+  dpi: Int,
+  bleed_tenths: Int,
+  rib_dots: (Int, Int),  // A rib's width at the card's spacing, as a fraction.
+  ribs: Int,
+  poses: Int,
+}
 
 // Returns the first dots on the plan's line of columns or rows.
 pub fn firsts_in(plan: Str, heading: Str) -> List<Int> {
@@ -31,4 +39,28 @@ pub fn PaperModel.expect_picture(self, paper: Picture) {
 }
 
 // The place is from the print's corner. Returns none if it's outside the copy.
-fn PaperModel.dot_of_copy(self, x: Int, y: Int) -> Pixel? { (try @print.rows.get(y)).get(x) }
+fn PaperModel.dot_of_copy(self, x: Int, y: Int) -> Pixel? {
+  outside = max(distance_outside(x, @print.width()), distance_outside(y, @print.height()))
+  if outside == 0 { return @print.rows[y][x] }
+  if outside <= @dots(@bleed_tenths) { return @dot_of_bleed(x, y) }
+  none
+}
+
+fn distance_outside(at: Int, size: Int) -> Int { max(max(-at, at + 1 - size), 0) }
+
+// Rounds tenths of a millimeter up to dots.
+fn PaperModel.dots(self, tenths: Int) -> Int { (tenths * @dpi).ceil_div(254) }
+
+// Steps toward the print a rib at a time, and looks for a column of the strip that it comes to.
+fn PaperModel.dot_of_bleed(self, x: Int, y: Int) -> Pixel {
+  var strip = @strip_at(x)
+  while strip < 0 { strip += @poses }
+  while strip >= @ribs * @poses { strip -= @poses }
+  column = @print.width().partition_point(column => @strip_at(column) < strip)
+  expect @strip_at(column) == strip
+  @print.rows[y.clamp(0, @print.height() - 1)][column]
+}
+
+fn PaperModel.strip_at(self, x: Int) -> Int {
+  ((2 * x + 1) * @rib_dots.1 * @poses).floor_div(2 * @rib_dots.0)
+}

@@ -4,11 +4,12 @@
 // center is in. That's worked out from the column's number alone, so no error builds up.
 import ./spacing { Pitch }
 
-// These limits leave room for the widest card on the finest printer.
-pub type Column = Int where 0 <= it <= 1_000_000_000
+// These limits leave room for the widest card on the finest printer. Left of the print, columns and
+// ribs are negative.
+pub type Column = Int where -1_000_000_000 <= it <= 1_000_000_000
 pub type PoseCount = Int where 1 <= it <= 1_000_000
 
-pub data Owner { rib: Size, pose: Size }
+pub data Owner { rib: Int, pose: Size }
 
 // The printer can only fit `most_poses` under each rib.
 pub data TooCoarse { most_poses: Int }
@@ -38,8 +39,14 @@ pub spec fn Strips.covers(self, rib: Int, pose: Int, column: Int) -> Bool {
 pub fn Strips.owner(self, column: Column) -> Owner {
   claim @covers(result.rib, result.pose, column)
 
-  strip = Int((2 * i128(column) + 1) * @pitch.ribs * @poses / (2 * i128(@pitch.columns)))
-  Owner { rib: strip / @poses, pose: @poses - 1 - strip % @poses }
+  center = (2 * i128(column) + 1) * @pitch.ribs * @poses
+  strip = Int(center.floor_div(2 * i128(@pitch.columns)))
+  Owner { rib: strip.floor_div(@poses), pose: @poses - 1 - strip.floor_mod(@poses) }
+}
+
+// Returns the first column that a pose has under one of the print's ribs.
+pub fn Strips.column_of(self, owner: Owner) -> Int {
+  @first_column(owner.rib * @poses + (@poses - 1 - owner.pose))
 }
 
 // Returns the first column whose center is in this strip or beyond it. Strips are counted from the
