@@ -1,5 +1,5 @@
 // The picture that fills the paper with copies of a print.
-import ./bleed
+import ./border
 import ./color { Pixel }
 import ./layout { Layout }
 import ./raster { Raster }
@@ -15,10 +15,10 @@ pub Imposition is Raster {
 
   fn row(self, y: Int) -> List<Pixel> {
     var row = List.filled(@layout.width, color.white)
-    margin = @layout.bleed
+    margin = @layout.margin
     height = @layout.print.height()
     top = @layout.tops.first_where(top => -margin <= y - top < height + margin) else return row
-    dots = bleed.row(@layout.print, margin, y - top)
+    dots = border.row(@layout, y - top)
     for left in @layout.lefts {
       row[left - margin..left - margin + dots.size].copy_from(dots)
     }

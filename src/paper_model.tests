@@ -40,10 +40,17 @@ pub fn PaperModel.expect_picture(self, paper: Picture) {
 
 // The place is from the print's corner. Returns none if it's outside the copy.
 fn PaperModel.dot_of_copy(self, x: Int, y: Int) -> Pixel? {
-  outside = max(distance_outside(x, @print.width()), distance_outside(y, @print.height()))
+  (beside, beyond) = (distance_outside(x, @print.width()), distance_outside(y, @print.height()))
+  outside = max(beside, beyond)
   if outside == 0 { return @print.rows[y][x] }
   if outside <= @dots(@bleed_tenths) { return @dot_of_bleed(x, y) }
-  none
+  if outside > @dots(@bleed_tenths) + @dots(30) { return none }
+  if @is_marked(beside, beyond) or @is_marked(beyond, beside) { color.black } else { color.white }
+}
+
+// The dot is this far outside the line of an edge, and this far past the edge's end.
+fn PaperModel.is_marked(self, from_line: Int, past_end: Int) -> Bool {
+  from_line > 0 and (from_line - 1) * @rib_dots.1 < @rib_dots.0 and past_end > @dots(@bleed_tenths)
 }
 
 fn distance_outside(at: Int, size: Int) -> Int { max(max(-at, at + 1 - size), 0) }
