@@ -48,6 +48,8 @@ pub type Layout {
   pub readonly margin: Size,      // The bleed and the border together.
   pub readonly lefts: List<Int>,  // The prints' first columns.
   pub readonly tops: List<Int>,   // The prints' first rows.
+  // The plastic's, from the first print's left edge to the last one's right.
+  pub readonly ribs: Int,
 }
 
 pub fn Layout.new(card: Card, paper: Paper, bleed_mm: Bleed) -> Layout {
@@ -67,7 +69,9 @@ pub fn Layout.new(card: Card, paper: Paper, bleed_mm: Bleed) -> Layout {
     }
   }
 
-  repeat = (copy_width * parts_in_dot).round_up(own_rib_parts(card))
+  rib = own_rib_parts(card)
+  ribs_apart = (copy_width * parts_in_dot).ceil_div(rib)
+  repeat = ribs_apart * rib
   across = 1 + (width - 2 * frame - copy_width) * parts_in_dot / repeat
   lefts = List.filled_by(across, at => {
     left_of(card, width * parts_in_dot + (2 * at + 1 - across) * repeat)
@@ -76,7 +80,8 @@ pub fn Layout.new(card: Card, paper: Paper, bleed_mm: Bleed) -> Layout {
   down = (height - 2 * frame) / copy_height
   first_top = (height - down * copy_height).ceil_div(2) + margin
   tops = List.filled_by(down, at => first_top + at * copy_height)
-  Layout { print, width, height, frame, bleed, margin, lefts, tops }
+  ribs = (across - 1) * ribs_apart + card.ribs
+  Layout { print, width, height, frame, bleed, margin, lefts, tops, ribs }
 }
 
 fn own_rib_parts(card: Card) -> Int {

@@ -724,12 +724,15 @@ test "the paper is saved with its size, and no plan" with scenarios {
 fn expect_marked_paper(card: MarkedCard, paper: Str, bleed_tenths: Int) {
   file = card.file().replace("distance 2000", "distance 130")
   options = "--paper {paper} --bleed {F64(bleed_tenths) / 10}"
+  parsed = Card.read(file)
+  previewed = Rig(parsed, parsed.ribs, columns: 0, parsed.plastic)
   model = PaperModel {
     print: picture_from(file, "print"),
     plan: plan_for(file, options),
     dpi: card.dpi,
     bleed_tenths,
     rib_dots: (10 * card.dpi * card.rib_width().0, 254 * card.rib_width().1),
+    own_rib_dots: previewed.plastic.rib_width / previewed.column_width,
     ribs: card.ribs(),
     poses: card.poses,
   }

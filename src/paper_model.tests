@@ -9,6 +9,7 @@ pub data PaperModel {
   dpi: Int,
   bleed_tenths: Int,
   rib_dots: (Int, Int),  // A rib's width at the card's spacing, as a fraction.
+  own_rib_dots: F64,
   ribs: Int,
   poses: Int,
 }
@@ -22,9 +23,11 @@ pub fn firsts_in(plan: Str, heading: Str) -> List<Int> {
 pub fn PaperModel.expect_picture(self, paper: Picture) {
   expect @plan.starts_with("Paper    {paper.width()} x {paper.height()} dots")
   (lefts, tops) = (firsts_in(@plan, "Columns"), firsts_in(@plan, "Rows"))
+  stripes = List.filled_by(paper.width(), x => @stripe(x, paper.width(), across: lefts.size))
   for y, row in paper.rows {
     for x, dot in row {
-      var expected: Pixel? = none
+      from_edge = min(min(x, row.size - 1 - x), min(y, paper.height() - 1 - y))
+      var expected: Pixel? = if from_edge < @dots(50) { stripes[x] } else { none }
       for top in tops {
         for left in lefts {
           of_copy = @dot_of_copy(x - left, y - top) else continue
@@ -36,6 +39,24 @@ pub fn PaperModel.expect_picture(self, paper: Picture) {
       expect (x, y, dot) == (x, y, expected else color.white)
     }
   }
+}
+
+// Adds up each stripe's overlap with a column. Lengths are from the middle, times a denominator.
+fn PaperModel.stripe(self, x: Int, width: Int, across: Int) -> Pixel {
+  copy_width = @print.width() + 2 * (@dots(@bleed_tenths) + @dots(30))
+  ribs_apart = (F64(copy_width) / @own_rib_dots).ceil().to_int() else panic("that's a number")
+
+  // The paper's middle is a print's, or else halfway across the gap between two.
+  has_crest = (if across % 2 == 1 { @ribs } else { ribs_apart - @ribs }) % 2 == 1
+  (rib, dot) = (8 * @rib_dots.0, 8 * @rib_dots.1)
+  left = x * dot - width * dot / 2
+  var white = dot
+  for near in left / rib - 2..=left / rib + 2 {
+    crest = near * rib + if has_crest { 0 } else { rib / 2 }
+    white -= max(min(crest + rib / 8, left + dot) - max(crest - rib / 8, left), 0)
+  }
+
+  color.gray(F64(white) / F64(dot))
 }
 
 // The place is from the print's corner. Returns none if it's outside the copy.
