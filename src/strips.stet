@@ -46,6 +46,8 @@ pub fn Strips.owner(self, column: Column) -> Owner {
 
 // Returns the first column that a pose has under one of the print's ribs.
 pub fn Strips.column_of(self, owner: Owner) -> Int {
+  claim if owner.pose < @poses { result >= 0 and @covers(owner.rib, owner.pose, result) }
+
   @first_column(owner.rib * @poses + (@poses - 1 - owner.pose))
 }
 
