@@ -16,7 +16,7 @@ fn black_parts(layout: Layout, column: Int) -> Int {
   pitch = layout.print.card.strips.pitch
 
   // The middle has a groove if the plastic over the prints has an even number of ribs.
-  middle = 4 * (layout.ribs % 2) * pitch.columns
+  middle = 4 * (layout.ribs() % 2) * pitch.columns
   start = middle + 4 * (2 * column - layout.width) * pitch.ribs
   black_up_to(start + 8 * pitch.ribs, pitch.columns) - black_up_to(start, pitch.columns)
 }

@@ -78,6 +78,17 @@ fn colors_by_rib(card: Card, pose: [Shape], down: F64) -> List<Pixel> {
   scanline.averages(pose, vec2(trimmed, down), rib_width, card.ribs).map(light => light.pixel())
 }
 
+// The print is within half a dot of its ribs' width.
+pub proof fn width_is_near(print: Print) {
+  spec card = print.card
+  claim is_within_half(print.width(), card.ribs * card.strips.pitch.columns, card.strips.pitch.ribs)
+
+  spec last = print.owners.size - 1
+  if last >= 0 {
+    strips.center_is_under_rib(card.strips, last, print.owners[last], card.ribs)
+  }
+}
+
 // The lemmas below say what would spoil a card, without the terms that the code works in.
 
 // The print is at most half a dot wider than the card.
