@@ -13,6 +13,11 @@ pub fn row(print: Print, reach: Size, y: Int) -> List<Pixel> {
     result[at] == print.row(y.clamp(0, print.height() - 1))[source_of(print, at - reach)]
   }
 
+  // The print itself is as it was.
+  claim if 0 <= y < print.height() {
+    every x, dot in print.row(y) { result[reach + x] == dot }
+  }
+
   dots = print.row(y.clamp(0, print.height() - 1))
   List.filled_by(dots.size + 2 * reach, at => dots[source_of(print, at - reach)])
 }

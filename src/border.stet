@@ -5,6 +5,15 @@ import ./layout { Layout }
 
 // Returns a row of one whole copy. It's counted from the print's first, and may be in the margin.
 pub fn row(layout: Layout, y: Int) -> List<Pixel> {
+  claim result.size == layout.print.width() + 2 * layout.margin
+
+  // No mark covers the print or its bleed.
+  claim if -layout.bleed <= y < layout.print.height() + layout.bleed {
+    every at, dot in bleed.row(layout.print, layout.bleed, y) {
+      result[layout.margin - layout.bleed + at] == dot
+    }
+  }
+
   print = layout.print
   border = layout.margin - layout.bleed
   rows_outside = max(-y, y + 1 - print.height())
