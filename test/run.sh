@@ -33,6 +33,22 @@ expect_text out '29.9625 columns'
 expect_exit 0 "$PROGRAM" print card -o print.ppm
 expect_ppm print.ppm 4704 3308
 
+# Prints some dots of one row of a picture, given the first one's column and row, and how many.
+dots_of() {
+  width=$(head -n 2 "$1" | tail -n 1 | cut -d ' ' -f 1)
+  tail -c +$(($(head -n 3 "$1" | wc -c) + 3 * ($3 * width + $2) + 1)) "$1" | head -c $((3 * $4))
+}
+
+expect_exit 0 "$PROGRAM" impose card --paper 287x200 -o paper.ppm
+expect_ppm paper.ppm 13559 9448
+for y in 0 2000 3307; do
+  dots_of print.ppm 0 $y 4704 > row
+  for left in 1824 7031; do
+    for top in 1179 4961; do dots_of paper.ppm $left $((top + y)) 4704 | cmp - row; done
+  done
+done
+rm paper.ppm
+
 expect_exit 0 "$PROGRAM" preview card -o preview.ppm
 expect_ppm preview.ppm 1832 1416
 
@@ -61,6 +77,15 @@ END
 runs=$("$PROGRAM" print edge -o /dev/stdout 2> err | tail -c $((3 * 376)) |
   od -An -v -tx1 | tr -d ' \n' | fold -w 6 | uniq -c | tr -s ' \n' ' ')
 [ "$runs" = ' 1 00ff00 125 ff0000 125 00ff00 125 0000ff ' ] || { echo "the far edge: $runs"; exit 1; }
+
+# The largest paper on the finest printer, with the smallest card and the widest.
+sed 's/^size .*/size 0.64 0.001/' wide > speck
+expect_exit 0 "$PROGRAM" impose speck --paper 2000x2000 --bleed 0
+expect_text out '787401 x 787401 dots'
+expect_text out '285 across and 331 down'
+expect_exit 1 "$PROGRAM" impose wide --paper 2000x2000 --bleed 20
+expect_text err 'That takes 2056x57 or more'
+expect_exit 3 sh -c '"$0" impose speck --paper 2000x2000 > /dev/full' "$PROGRAM"
 
 sed 's/1200 dpi/300 dpi/' card > coarse
 expect_exit 1 "$PROGRAM" print coarse -o coarse.ppm
