@@ -10,6 +10,7 @@ show what each eye will see, ghosts included.
     tmp/main preview examples/acrobat.card -o tmp/preview.ppm
     tmp/main calibrate examples/acrobat.card -o tmp/calibration.ppm
     tmp/main print examples/acrobat.card -o tmp/print.ppm
+    tmp/main impose examples/acrobat.card --paper 287x200 -o tmp/paper.ppm
     tmp/main rays examples/acrobat.card -o tmp/rays.svg --tilt 19.5
 
 | Command | What it makes |
@@ -18,6 +19,7 @@ show what each eye will see, ghosts included.
 | `preview` | Both eyes' views at a tilt for each pose, or at each `--tilt DEGREES`. `--size` sets a view's pixels. |
 | `calibrate` | The calibration sheet, with `--bands` spacings that are a `--step` apart. |
 | `print` | The interlaced print, with one pixel for each printer dot. |
+| `impose` | As many copies as fit on your `--paper`, with crop marks and a frame to line up the plastic by. Without `-o`, just the plan. |
 | `rays` | A cross-section of the middle ribs, with each eye's rays and the strips where they land. |
 
 A positive tilt brings the card's right edge nearer, up to 60 degrees. The exit code is 1 if the job
@@ -30,6 +32,34 @@ starts, and nothing can bring it back.
 A warning is a line on standard error that begins `ribbed: warning: `, and changes nothing else. Run
 `report` before you print: it warns if the lens doesn't show the left eye each pose in turn, and
 names those poses.
+
+## From calibrating to cut cards
+1. **Calibrate,** as the next section says. Put the spacing on the `ribs` line, and the distance that
+   you read it from on the `viewer` line. That distance and the `lens` line decide how far apart the
+   copies go, so don't guess them.
+2. **Check** the card with `report` and `preview`.
+3. **Plan the paper.** `--paper` is the width and height that your printer can reach, in millimeters.
+   The plan gives each print's first and last dots, without bleed, counted from 0. If no copy fits,
+   the job is refused, and you're told what paper it takes.
+
+       tmp/main impose examples/acrobat.card --paper 287x200
+
+       Paper    13559 x 9448 dots at 1200 dpi
+       Copies   4, 2 across and 2 down
+       Columns  1824-6527 7031-11734
+       Rows     1179-4486 4961-8268
+
+4. **Print it.** Add `-o tmp/paper.ppm`, and print that at the dpi that it names, with no scaling.
+   Around each copy, the strips go on for a `--bleed` of 0 to 20 mm, or 2 if you give none. Then
+   comes a white border of 3 mm, with the crop marks. The outer 5 mm of the paper is a striped frame.
+5. **Line up one piece of plastic** over it all, with the ribs upright. Close one eye, and hold the
+   other over the middle, at your viewing distance. Turn the plastic until the frame has no bars, and
+   slide it sideways until the whole frame is dark. Then fix it there. On paper that's wider than your
+   distance, the frame's far ends can stay light, so go by the middle of its top and bottom.
+6. **Cut** along the crop marks' inner edges, since each mark is just outside the line of the print's.
+
+Judge each copy from straight above it. From over the paper's middle, you see them at different
+angles, and so may see different poses.
 
 ## Measuring the true spacing
 Plastic is never quite what its label says. Print the calibration sheet with no scaling, and lay the
@@ -87,11 +117,19 @@ Proved, for every card:
 - **Every pose has a column under every rib.** No card is accepted if its ribs are narrower than one
   column for each pose, and no other card is refused as too coarse. That a good card isn't rejected
   as a mistake is only tested.
+- **Every copy on the paper is the print, dot for dot.** With their borders, the copies are inside
+  the frame and clear of each other, and no mark covers a print or its bleed.
+- **Each copy is within half a dot** of being centered under whole ribs of one piece of plastic. That
+  those ribs are as wide as the preview's, and that as many copies as fit are used, is only tested.
+- **The bleed's strips never drift.** Each of its columns repeats one that the same pose has under the
+  print's nearest rib. That pose is the one whose strip the column's center is in.
+- **Paper is refused exactly when** it's smaller than one print with its bleed, border and frame. The
+  size that the refusal names is only tested.
 - **Nothing is saved** until a card has been accepted, and the output has been found to be another
   file than the card's. Whether two names are one file is the system's answer, at that moment.
-- **No report is printed, and no card is read,** until standard output (for the report) and standard
-  error have been found not to lead to the card's file. Keeping the help and complaints about the
-  command line out of a card is only tested.
+- **No report or plan is printed, and no card is read,** until standard output (for those two) and
+  standard error have been found not to lead to the card's file. Keeping the help and complaints
+  about the command line out of a card is only tested.
 - **A calibration band doesn't drift.** The share of white that's worked out for a column is exactly
   that of the ideal band. Turning it into a gray, placing it and labeling the band are only tested.
 - **The report has no warning exactly when** its rows show the left eye every pose, in order, at
@@ -109,6 +147,9 @@ Only tested:
   2,000 points. Long and repetitive cards are read within limits on time and memory.
 - **The saved print.** Every dot is compared with a model, on cards up to 2 m wide with a mark under
   one rib of each pose. The far edge is also checked at 10,000 dpi.
+- **The saved paper, with its crop marks and frame.** On small paper, every dot is compared with a
+  model, given the saved print and the printed plan. Rays are traced through plastic that's laid on
+  the first copy, to see that the frame turns dark and that all the copies show the same pose.
 - **The order of the poses, and all of the optics.** The saved `preview` and `calibrate --through`
   are compared, rib by rib, with the saved sheets under a second, slow tracer. A small view of fine
   lines is compared with a large one. The report's tilts are tried on many lenses, with up to 24 poses.
