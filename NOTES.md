@@ -1,10 +1,10 @@
 # Notes
 
 ## Open questions about the spec
-- Should `impose` warn when the paper is too wide for its whole frame to turn dark at once? The stripes repeat at the card's spacing, as asked, but steep lines of sight fan out less than that allows for. So on paper that's wider than the viewer's distance, the frame's far ends can stay light when the plastic is lined up. The copies aren't affected. For now there's no warning, and README.md says to go by the middle.
+None.
 
 ## Rules that must always hold
-1. Strips never drift. However far across the sheet, each one is within half a printer column of where the rib spacing puts it.
+1. Strips never drift. However far across the sheet, each one's edges are within half a printer column of where the rib spacing and the holds put them.
 2. Every column of the print belongs to exactly one pose, and shows only that pose.
 3. Every pose has a column under every rib. If the printer is too coarse for that, the job is refused and nothing is written.
 4. Tilting the card from left to right plays the poses in the order that I wrote them, if the lens can show them. If the report gives no warning, its rows show the left eye every pose, in my order, at rising tilts.
@@ -15,11 +15,13 @@
 9. Every copy's print is what `print` writes, dot for dot. No bleed, mark or frame ever covers it.
 10. However many are side by side, each copy sits under the plastic as a single card does, within half a dot.
 11. In the bleed too, every column belongs to exactly one pose, and strips never drift from their own copy's edge.
+12. Only the holds' proportions matter. If they're all equal, every answer is as it is without them.
 
 ## Other rules
 - The true spacing, for the `ribs` line, is what the calibration sheet reads from the viewer's seat. From arm's length, that's about 0.15% wider than a microscope would measure. The print repeats at exactly that spacing, and the simulation narrows the plastic until the two are in step at the card's edges, seen from straight ahead.
 - The print is trimmed to whole ribs, equally on both sides.
-- A rib that's just too narrow, as with 7.999 columns for 8 poses, is refused at any width of card.
+- A card is refused if its narrowest strip is under a column wide, as with 7.999 columns for 8 poses, or 15 for holds of 1 and 15. That goes for any width of card, even if a column's center happens to fall in every strip. No strip is widened to fit.
+- If the holds aren't all equal, that refusal gives the narrowest strip's share of a rib, in lowest terms. It names the least dpi that would do, even if that's over the limit for a printer.
 - The calibration sheet and the paper's frame may have gray columns, where an edge runs through one. Such a column has its white share of white's light. Rules 2 and 11 are only about the print and its bleed.
 - Level edges stay crisp. A row of dots shows the drawing along the row's center, so a level line that's thinner than a dot is either a whole dot thick or lost.
 - A warning is one line on standard error that begins `ribbed: warning: `. It comes only when the command succeeds, and changes no picture, table or exit code.
@@ -34,7 +36,7 @@
 - The paper is white. It shows where nothing is drawn, and through an outer rib at a steep tilt.
 - The print's height is rounded up to a whole dot.
 - A pixel of the preview is the average of every rib and row behind it, blurred up and down by at most a third of a pixel. So at any `--size`, a preview has to work out every dot of the print.
-- The tilts in the report and the default preview put each pose in front of the left eye, to a tenth of a degree. A pose that needs more than 60 degrees gets 60. If the lens blurs a pose so much that another outshines it at every tilt, its row names that other pose.
+- The tilts in the report and the default preview put each pose in front of the left eye, to a tenth of a degree. Each is aimed at the middle of the pose's strip, and if that shows another pose, it's the clearest tilt within half a rib of the aim. A pose that needs more than 60 degrees gets 60. If the lens blurs a pose so much that another outshines it at every tilt, its row names that other pose.
 - Ghosts are the share of an eye's rays, over the whole card, that miss the pose it sees most of.
 - Ctrl-C, SIGTERM and SIGHUP give a save 5 seconds to remove its unfinished file. If it can't, as after SIGKILL or a power loss, a hidden `.NAME.….saving~` stays beside the output until that name is saved again.
 - If standard error leads to the card file, as after `2>> a.card` or `>> a.card 2>&1`, a command does nothing and exits with 2 in silence, since any message would spoil the card.
@@ -53,5 +55,6 @@
 - Copies are counted before they're moved to whole dots. So one that's a fraction of a dot too many for the frame is left out, even if rounding would have squeezed it in.
 - The group is centered, taking a print's width as exactly its ribs at the card's spacing. Then each copy moves to the nearest dot. Half a dot goes right, or down.
 - The frame is black under the middle quarter of each rib, at the card's spacing. At the picture's exact middle it has a groove or a crest, whichever the plastic has when it's lined up on the copies.
+- `impose` gives no warning on paper that's so wide that the frame's far ends stay light.
 - Paper with no room for a copy is refused, with or without `-o`. The message names the least whole millimeters that would do on both sides, even if that's over the limit for paper.
 - Limits: 2,000 mm a side of a card or of paper, 10,000 dpi, a spacing up to 1,000, six decimal places in a size, a bleed or a spacing, other numbers up to a million, a million poses, and a million shapes with 20 million points between them, counting each `use`. A view is 16 to 4,000 pixels, and a sheet has up to 1,000 bands.
