@@ -5,6 +5,7 @@
 import ./card { Card, strips_for }
 import ./color { Pixel }
 import ./font
+import ./holds { Holds }
 import ./raster { Raster }
 import ./spacing { Amount, Exact, Spacing, Term }
 import ./strips { Strips }
@@ -19,7 +20,7 @@ const label_padding = 3
 
 type Band { label: Text, strips: Strips }
   // Each half of a rib is at least a column wide, so no column has two edges in it.
-  claim @strips.poses == 2
+  claim @strips.holds.by_pose == [1, 1]
 
 // The labels are in a margin on the left, and the bands are about as wide as the card.
 pub type Calibration {
@@ -111,12 +112,13 @@ pub fn Calibration.new(card: Card, count: BandCount, step: Amount) -> Calibratio
 
   // A refusal has to be about the narrowest ribs, or the printer that it asks for wouldn't do.
   narrowest = spacings.min_by(band => band.millimeters()) else panic("a sheet has a band")
-  _ = strips_for(narrowest, card.dpi, poses: 2)
+  halves = Holds([1, 1])
+  _ = strips_for(narrowest, card.dpi, halves)
 
   places = max(places_in(card.spacing.amount), places_in(step))
   bands = spacings.map(band => Band {
     label: spacing.to_float(band.amount).to_fixed(places),
-    strips: strips_for(band, card.dpi, poses: 2),
+    strips: strips_for(band, card.dpi, halves),
   })
 
   scale = spacing.dots_along(label_dot_mm, card.dpi)

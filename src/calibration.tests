@@ -52,7 +52,11 @@ test "a column that's half white is gray, on both sides of the middle" {
 
 test "bands that can't be printed are refused" {
   expect Calibration(postcard(), 11, 8) fails StepTooLarge {}
-  expect Calibration(postcard("200 lpi"), 3, 101) fails Refusal { poses: 2, most_poses: 1, .. }
+  expect Calibration(postcard("200 lpi"), 3, 101) fails Refusal {
+    holds: Holds { by_pose: [1, 1], .. },
+    most_poses: 1,
+    ..,
+  }
 }
 
 // Returns how far apart the brightest and darkest ribs of a band look.

@@ -1,10 +1,13 @@
 // Reads a card file. A Card is a job that the printer can do, since any other is refused here.
 import ./artwork { Artwork, Drawing }
+import ./holds { Hold, Holds }
 import ./lens { Index, Lens, Plastic }
 import ./spacing { Amount, Dpi, Exact, Side, Spacing, Unit, to_float }
-import ./strips { PoseCount, Strips }
+import ./strips { Strips }
 import ./viewer { Viewer }
 import ./words { Mistake, Words }
+
+const max_poses = 1_000_000
 
 pub type Card {
   pub readonly width: Side,
@@ -18,35 +21,37 @@ pub type Card {
   pub readonly ribs: Size,  // The whole ribs that fit across it.
 }
   // The strips are cut for this card's plastic, printer and poses.
-  claim @strips.pitch == @spacing.pitch(@dpi) and @strips.poses == @poses.size
+  claim @strips.pitch == @spacing.pitch(@dpi) and @strips.holds.by_pose.size == @poses.size
 
   // It has as many whole ribs as its width has room for, and at least one.
   claim @ribs >= 1 and @spacing.fits(@ribs, @width) and not @spacing.fits(@ribs + 1, @width)
 
 // The printer can't give each pose a column under every rib.
-pub data Refusal { spacing: Spacing, dpi: Dpi, poses: PoseCount, most_poses: Int }
+pub data Refusal { spacing: Spacing, dpi: Dpi, holds: Holds, most_poses: Int }
 
 pub fn Refusal.explanation(self) -> Text {
   pitch = @spacing.pitch(1)
-  needed_dpi = Int((i128(@poses) * pitch.ribs + pitch.columns - 1) / pitch.columns)
+  needed_dpi = (@holds.slots * pitch.ribs).ceil_div(@holds.shortest() * pitch.columns)
   fitting = @most_poses.with_noun("pose", "poses")
-  "at {@dpi} dpi, a rib of {@spacing.label()} has room for {fitting}, and not {@poses}. "
+  "at {@dpi} dpi, a rib of {@spacing.label()} has room for {fitting}, and not {@holds.by_pose.size}. "
     + "That takes {needed_dpi} dpi or more"
 }
 
-// Whether a rib is narrower than one dot for each pose.
-spec fn is_too_coarse(spacing: Spacing, dpi: Int, poses: Int) -> Bool {
-  match spacing.unit {
-    :lpi => dpi * 1_000_000 < poses * spacing.amount.units
-    :mm => dpi * spacing.amount.units < poses * 25_400_000
+// Whether any pose's share of a rib is narrower than one dot.
+spec fn is_too_coarse(spacing: Spacing, dpi: Int, holds: [Hold]) -> Bool {
+  any hold in holds {
+    match spacing.unit {
+      :lpi => hold * dpi * 1_000_000 < holds.sum() * spacing.amount.units
+      :mm => hold * dpi * spacing.amount.units < holds.sum() * 25_400_000
+    }
   }
 }
 
-pub fn strips_for(spacing: Spacing, dpi: Dpi, poses: PoseCount) -> Strips {
-  claim fails == is_too_coarse(spacing, dpi, poses)
+pub fn strips_for(spacing: Spacing, dpi: Dpi, holds: Holds) -> Strips {
+  claim fails == is_too_coarse(spacing, dpi, holds.by_pose)
 
-  Strips(spacing.pitch(dpi), poses) catch coarse {
-    fail Refusal { spacing, dpi, poses, most_poses: coarse.most_poses }
+  Strips(spacing.pitch(dpi), holds) catch coarse {
+    fail Refusal { spacing, dpi, holds, most_poses: coarse.most_poses }
   }
 }
 
@@ -91,7 +96,11 @@ fn Card.new(settings: Settings, take poses: List<Drawing>) -> Card {
 
   // A job is only refused if its printer is too coarse, and no such job is accepted.
   claim if settings.spacing is some(given) and settings.dpi is some(printer) {
-    if is_too_coarse(given, printer, (old poses).size) { fails } else { never (fails Refusal) }
+    if is_too_coarse(given, printer, (old poses).map(_ => 1)) {
+      fails
+    } else {
+      never (fails Refusal)
+    }
   }
 
   (width, height) = settings.size else fail missing("size 100 70")
@@ -100,10 +109,10 @@ fn Card.new(settings: Settings, take poses: List<Drawing>) -> Card {
   lens = settings.lens else fail missing("lens radius 0.4 thickness 1.05 index 1.56")
   viewer = settings.viewer else Viewer {}
   if poses.is_empty() { fail missing("pose handstand") }
-  pose_count = PoseCount.of(poses.size) else fail mistake("the card has over a million poses")
+  if poses.size > max_poses { fail mistake("the card has over a million poses") }
   ribs = spacing.ribs_across(width)
   if ribs == 0 { fail mistake("the card is narrower than one rib") }
-  strips = strips_for(spacing, dpi, pose_count)
+  strips = strips_for(spacing, dpi, Holds(poses.map(_ => 1)))
   plastic = Plastic(lens, spacing.millimeters()) catch misfit { fail mistake(misfit.message) }
   if viewer.distance < to_float(width) {
     fail mistake("the card is wider than the viewer's distance of {viewer.distance} mm")

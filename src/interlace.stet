@@ -104,18 +104,19 @@ pub proof fn print_fits_on_card(print: Print) {
   }
 }
 
-// Wherever one strip gives way to the next, that's within half a dot of where the card's spacing
-// and printer put the edge.
+// Wherever one strip gives way to the next, that's within half a dot of where the card's spacing,
+// printer and holds put the edge.
 pub proof fn edges_never_drift(print: Print, column: Int) {
   require 0 < column < print.owners.size, print.owners[column] != print.owners[column - 1]
 
   spec card = print.card
-  spec poses = card.poses.size
-  spec strips_before = (print.owners[column].rib + 1) * poses - 1 - print.owners[column].pose
+  spec holds = card.strips.holds.by_pose
+  spec owner = print.owners[column]
+  spec holds_before = owner.rib * holds.sum() + holds[owner.pose + 1..].sum()
   spec amount = card.spacing.amount.units
   claim match card.spacing.unit {
-    :lpi => is_within_half(column, strips_before * card.dpi * 1_000_000, poses * amount)
-    :mm => is_within_half(column, strips_before * card.dpi * amount, poses * 25_400_000)
+    :lpi => is_within_half(column, holds_before * card.dpi * 1_000_000, holds.sum() * amount)
+    :mm => is_within_half(column, holds_before * card.dpi * amount, holds.sum() * 25_400_000)
   }
 
   strips.edge_is_near(card.strips, column, print.owners[column - 1], print.owners[column])

@@ -1,63 +1,66 @@
 // Assigns printer columns to poses.
 //
-// Each rib is cut into equal strips, one for each pose, and a column belongs to the strip that its
-// center is in. That's worked out from the column's number alone, so no error builds up.
+// Each rib has a strip for each pose, as wide as its share of the holds, and a column belongs to
+// the strip that its center is in. That's worked out from the column's number alone, so no error
+// builds up.
+import ./holds { Holds }
 import ./spacing { Pitch }
 
 // These limits leave room for the widest card on the finest printer. Left of the print, columns and
 // ribs are negative.
 pub type Column = Int where -1_000_000_000 <= it <= 1_000_000_000
-pub type PoseCount = Int where 1 <= it <= 1_000_000
 
 pub data Owner { rib: Int, pose: Size }
 
-// The printer can only fit `most_poses` under each rib.
+// A strip would be narrower than a column. With equal holds, a rib has room for `most_poses`.
 pub data TooCoarse { most_poses: Int }
 
-pub type Strips { pub readonly pitch: Pitch, pub readonly poses: PoseCount }
+pub type Strips { pub readonly pitch: Pitch, pub readonly holds: Holds }
   // No strip is narrower than a column.
-  claim @pitch.columns >= @poses * @pitch.ribs
+  claim every hold in @holds.by_pose { hold * @pitch.columns >= @holds.slots * @pitch.ribs }
 
-pub fn Strips.new(pitch: Pitch, poses: PoseCount) -> Strips {
-  claim fails == (pitch.columns < poses * pitch.ribs)
-  claim if succeeds { result.pitch == pitch and result.poses == poses }
+pub fn Strips.new(pitch: Pitch, holds: Holds) -> Strips {
+  claim fails == any hold in holds.by_pose { hold * pitch.columns < holds.slots * pitch.ribs }
+  claim if succeeds { result.pitch == pitch and result.holds == holds }
 
-  most_poses = pitch.columns / pitch.ribs
-  if poses > most_poses { fail TooCoarse { most_poses } }
-  Strips { pitch, poses }
+  if i128(holds.shortest()) * pitch.columns < i128(holds.slots) * pitch.ribs {
+    fail TooCoarse { most_poses: pitch.columns / pitch.ribs }
+  }
+
+  Strips { pitch, holds }
 }
 
-// Whether a column's center is in the ideal strip of this rib and pose. A lens turns its strips
-// around, so the last pose is on the left. The strip's edges are at `strip * columns / (ribs *
-// poses)`, which is multiplied out here.
+// Whether a column's center is in the ideal strip of this rib and pose. A slot's left edge is at
+// `slot * columns / (ribs * slots)`, which is multiplied out here.
 pub spec fn Strips.covers(self, rib: Int, pose: Int, column: Int) -> Bool {
-  strip = rib * @poses + (@poses - 1 - pose)
-  center = (2 * column + 1) * @pitch.ribs * @poses
-  0 <= pose < @poses and 2 * strip * @pitch.columns <= center < 2 * (strip + 1) * @pitch.columns
+  if not 0 <= pose < @holds.by_pose.size { return false }
+  from = rib * @holds.slots + @holds.first_slots[pose]
+  center = (2 * column + 1) * @pitch.ribs * @holds.slots
+  2 * from * @pitch.columns <= center < 2 * (from + @holds.by_pose[pose]) * @pitch.columns
 }
 
 pub fn Strips.owner(self, column: Column) -> Owner {
   claim @covers(result.rib, result.pose, column)
 
-  center = (2 * i128(column) + 1) * @pitch.ribs * @poses
-  strip = Int(center.floor_div(2 * i128(@pitch.columns)))
-  Owner { rib: strip.floor_div(@poses), pose: @poses - 1 - strip.floor_mod(@poses) }
+  center = (2 * i128(column) + 1) * @pitch.ribs * @holds.slots
+  slot = Int(center.floor_div(2 * i128(@pitch.columns)))
+  Owner { rib: slot.floor_div(@holds.slots), pose: @holds.pose_at(slot.floor_mod(@holds.slots)) }
 }
 
 // Returns the first column that a pose has under one of the print's ribs.
 pub fn Strips.column_of(self, owner: Owner) -> Int {
-  claim if owner.pose < @poses { result >= 0 and @covers(owner.rib, owner.pose, result) }
+  claim result >= 0 and @covers(owner.rib, owner.pose, result)
 
-  @first_column(owner.rib * @poses + (@poses - 1 - owner.pose))
+  @first_column(owner.rib * @holds.slots + @holds.first_slots[owner.pose])
 }
 
-// Returns the first column whose center is in this strip or beyond it. Strips are counted from the
-// sheet's left edge.
-fn Strips.first_column(self, strip: Size) -> Int {
-  claim result == @strip_start(strip)
+// Returns the first column whose center is in this slot or beyond it. Here slots are counted from
+// the sheet's left edge.
+fn Strips.first_column(self, slot: Size) -> Int {
+  claim result == @slot_start(slot)
 
-  strips = i128(@pitch.ribs) * @poses
-  Int((2 * i128(strip) * @pitch.columns + strips - 1) / (2 * strips))
+  slots = i128(@pitch.ribs) * @holds.slots
+  Int((2 * i128(slot) * @pitch.columns + slots - 1) / (2 * slots))
 }
 
 // Returns the owner of each column under the first `ribs` ribs.
@@ -72,23 +75,23 @@ pub fn Strips.assign(self, ribs: Size) -> List<Owner> {
 
   // No pose is missing from any rib.
   claim every rib in 0..ribs {
-    every pose in 0..@poses { result.has(Owner { rib, pose }) }
+    every pose in 0..@holds.by_pose.size { result.has(Owner { rib, pose }) }
   }
 
-  owners = List.filled_by(@first_column(ribs * @poses), column => @owner(column))
+  owners = List.filled_by(@first_column(ribs * @holds.slots), column => @owner(column))
   prove every rib in 0..ribs {
-    every pose in 0..@poses { owners.has(Owner { rib, pose }) }
+    every pose in 0..@holds.by_pose.size { owners.has(Owner { rib, pose }) }
   } by {
     // A strip is at least a column wide, so the first column that reaches it is inside it.
-    spec column = @strip_start(rib * @poses + (@poses - 1 - pose))
+    spec column = @slot_start(rib * @holds.slots + @holds.first_slots[pose])
     one_owner_each(self, column, owners[column], Owner { rib, pose })
   }
 
   owners
 }
 
-spec fn Strips.strip_start(self, strip: Int) -> Int {
-  (2 * strip * @pitch.columns + @pitch.ribs * @poses - 1) / (2 * @pitch.ribs * @poses)
+spec fn Strips.slot_start(self, slot: Int) -> Int {
+  (2 * slot * @pitch.columns + @pitch.ribs * @holds.slots - 1) / (2 * @pitch.ribs * @holds.slots)
 }
 
 // No column is in two strips.
@@ -110,8 +113,8 @@ pub proof fn edge_is_near(strips: Strips, column: Int, left: Owner, right: Owner
     strips.covers(right.rib, right.pose, column)
   require left != right
 
-  spec strip = (right.rib + 1) * strips.poses - 1 - right.pose
-  claim is_within_half(column, strip * strips.pitch.columns, strips.poses * strips.pitch.ribs)
+  spec slot = right.rib * strips.holds.slots + strips.holds.first_slots[right.pose]
+  claim is_within_half(column, slot * strips.pitch.columns, strips.holds.slots * strips.pitch.ribs)
 }
 
 // Whether a whole number is within a half of a fraction.

@@ -1,0 +1,39 @@
+// How the poses share a rib.
+//
+// A rib is cut into equal slots, and each pose's strip takes as many as its hold. Slots are counted
+// from the rib's left edge. A lens turns its strips around, so the last pose is on the left.
+
+pub type Hold = Int where 1 <= it <= 100
+
+pub type Holds {
+  pub readonly by_pose: List<Hold>,
+  pub readonly slots: Size,              // How many a rib has.
+  pub readonly first_slots: List<Size>,  // Where each pose's strip begins.
+}
+  claim @slots == @by_pose.sum() and @slots >= 1 and @first_slots.size == @by_pose.size
+  claim every pose in 0..@by_pose.size { @first_slots[pose] == @by_pose[pose + 1..].sum() }
+
+pub fn Holds.new(take by_pose: List<Hold>) -> Holds {
+  require not by_pose.is_empty()
+
+  claim result.by_pose == old by_pose
+
+  var first_slots = List<Size>.filled(by_pose.size, 0), slots = 0
+  for pose, hold in reverse by_pose {
+    first_slots[pose] = slots
+    slots += hold
+  }
+
+  Holds { by_pose, slots, first_slots }
+}
+
+// Returns the pose whose strip has this slot.
+pub fn Holds.pose_at(self, slot: Size) -> Size {
+  proved require slot < @slots
+
+  claim result < @by_pose.size and 0 <= slot - @first_slots[result] < @by_pose[result]
+
+  @first_slots.partition_point(first => first > slot)
+}
+
+pub fn Holds.shortest(self) -> Hold { @by_pose.min() else panic("there's a pose") }
