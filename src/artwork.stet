@@ -1,6 +1,7 @@
 // Reads the lines of a card file that draw: its colors, layers, poses and shapes.
 import vectors { vec2 }
 import ./color { Paint }
+import ./holds { Hold }
 import ./shapes { Placement, Point, Shape }
 import ./words { Words }
 
@@ -9,7 +10,7 @@ const max_shapes = 1_000_000
 const max_points = 20_000_000
 
 // A layer or a pose, with its shapes from the bottom one up.
-pub data Drawing { name: Text, is_pose: Bool, shapes: List<Shape> = [] }
+pub data Drawing { name: Text, is_pose: Bool, hold: Hold, shapes: List<Shape> = [] }
 
 // New shapes go in the last of the drawings.
 pub type Artwork {
@@ -51,8 +52,11 @@ fn Artwork.start_drawing(edit self, edit words: Words, is_pose: Bool) {
     fail words.mistake("there's already a layer or pose named '{name}'")
   }
 
+  has_hold = words.eat("hold")
+  if has_hold and not is_pose { fail words.mistake("only a pose can have a hold") }
+  hold = if has_hold { read_hold(edit words) } else { 1 }
   @positions[name] = @drawings.size
-  @drawings.push(Drawing { name, is_pose })
+  @drawings.push(Drawing { name, is_pose, hold })
 }
 
 fn Artwork.add(edit self, take added: List<Shape>, words: Words) {
@@ -113,6 +117,10 @@ fn Artwork.read_use(self, edit words: Words) -> List<Shape> {
   if words.eat("scale") { placement.scale = words.positive() }
   placement.is_mirrored = words.eat("mirror")
   @drawings[used].shapes.map(shape => shape.placed(placement))
+}
+
+fn read_hold(edit words: Words) -> Hold {
+  words.next("a whole number from 1 to 100", word => Hold.of(try word.to_int()))
 }
 
 fn read_point(edit words: Words) -> Point { vec2(words.number(), words.number()) }

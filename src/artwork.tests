@@ -51,6 +51,25 @@ test "a pose stacks layers, which may use layers" {
     == [Shape(:stroke(2), [vec2(4.0, 5.0)], ink), Shape(:stroke(1), [vec2(1.0, 0.0)], ink)]
 }
 
+test "a hold is 1 unless the pose's own line gives one, and a pose may be named hold" {
+  poses = read_poses(["pose a hold 100", "pose hold", "use a", "pose b hold 2", "use hold"])
+  expect poses.map(pose => "{pose.name} {pose.hold}") == ["a 100", "hold 1", "b 2"]
+  expect read_poses(["pose hold hold 3"]) == [Drawing { name: "hold", is_pose: true, hold: 3 }]
+}
+
+test "a missing, bad or misplaced hold is explained" {
+  expected = "expected a whole number from 1 to 100, but found"
+  expect mistake_in(["pose a hold"]) == "{expected} the end of the line"
+  for word in "0 -1 101 1.5 2.0 1e1 two 99999999999999999999".words() {
+    expect mistake_in(["pose a hold {word}"]) == "{expected} '{word}'"
+  }
+
+  expect mistake_in(["layer a hold 1"]) == "only a pose can have a hold"
+  expect mistake_in(["pose hold 2"]) == "expected the end of the line, but found '2'"
+  expect mistake_in(["pose a", "pose b", each("use a hold 2", "pose c hold 2 hold 2")])
+    == "expected the end of the line, but found 'hold'"
+}
+
 test "mistakes are explained" {
   expect mistake_in(["circle #000000 0 0 1"]) == "a shape has to be in a layer or a pose"
   expect mistake_in(["layer a", "use a"]) == "expected a layer or pose from above, but found 'a'"

@@ -21,7 +21,8 @@ pub type Card {
   pub readonly ribs: Size,  // The whole ribs that fit across it.
 }
   // The strips are cut for this card's plastic, printer and poses.
-  claim @strips.pitch == @spacing.pitch(@dpi) and @strips.holds.by_pose.size == @poses.size
+  claim @strips.pitch == @spacing.pitch(@dpi)
+  claim @strips.holds.by_pose == @poses.map(pose => pose.hold)
 
   // It has as many whole ribs as its width has room for, and at least one.
   claim @ribs >= 1 and @spacing.fits(@ribs, @width) and not @spacing.fits(@ribs + 1, @width)
@@ -32,9 +33,14 @@ pub data Refusal { spacing: Spacing, dpi: Dpi, holds: Holds, most_poses: Int }
 pub fn Refusal.explanation(self) -> Text {
   pitch = @spacing.pitch(1)
   needed_dpi = (@holds.slots * pitch.ribs).ceil_div(@holds.shortest() * pitch.columns)
-  fitting = @most_poses.with_noun("pose", "poses")
-  "at {@dpi} dpi, a rib of {@spacing.label()} has room for {fitting}, and not {@holds.by_pose.size}. "
-    + "That takes {needed_dpi} dpi or more"
+  shortage = if @holds.are_equal() {
+    "has room for {@most_poses.with_noun("pose", "poses")}, and not {@holds.by_pose.size}"
+  } else {
+    (parts, whole) = @holds.share(@holds.shortest())
+    "has under a column for its narrowest strip, which is {parts}/{whole} of it"
+  }
+
+  "at {@dpi} dpi, a rib of {@spacing.label()} {shortage}. That takes {needed_dpi} dpi or more"
 }
 
 // Whether any pose's share of a rib is narrower than one dot.
@@ -96,7 +102,7 @@ fn Card.new(settings: Settings, take poses: List<Drawing>) -> Card {
 
   // A job is only refused if its printer is too coarse, and no such job is accepted.
   claim if settings.spacing is some(given) and settings.dpi is some(printer) {
-    if is_too_coarse(given, printer, (old poses).map(_ => 1)) {
+    if is_too_coarse(given, printer, (old poses).map(pose => pose.hold)) {
       fails
     } else {
       never (fails Refusal)
@@ -112,7 +118,7 @@ fn Card.new(settings: Settings, take poses: List<Drawing>) -> Card {
   if poses.size > max_poses { fail mistake("the card has over a million poses") }
   ribs = spacing.ribs_across(width)
   if ribs == 0 { fail mistake("the card is narrower than one rib") }
-  strips = strips_for(spacing, dpi, Holds(poses.map(_ => 1)))
+  strips = strips_for(spacing, dpi, Holds(poses.map(pose => pose.hold)))
   plastic = Plastic(lens, spacing.millimeters()) catch misfit { fail mistake(misfit.message) }
   if viewer.distance < to_float(width) {
     fail mistake("the card is wider than the viewer's distance of {viewer.distance} mm")

@@ -1,5 +1,5 @@
 import tasks
-import ./samples { traffic_light }
+import ./samples { traffic_light, with_holds }
 
 fn problem_with(text: Str) -> Text {
   _ = Card.read(text) catch problem {
@@ -28,6 +28,16 @@ test "a job is refused one dot short of a column for each pose" {
     == "at 119 dpi, a rib of 40 lpi has room for 2 poses, and not 3. That takes 120 dpi or more"
   expect problem_after("40 lpi", "0.127 mm") == "no problem"
   expect problem_after("40 lpi", "0.126999 mm").ends_with("That takes 601 dpi or more")
+}
+
+test "a job is refused one dot short of a column for its narrowest strip" {
+  card = with_holds(traffic_light, each([3, 2, 4], [75, 50, 100]))
+  expect problem_with(card.replace("600 dpi", "180 dpi")) == "no problem"
+  expect problem_with(card.replace("600 dpi", "179 dpi"))
+    == "at 179 dpi, a rib of 40 lpi has under a column for its narrowest strip, which is 2/9 of it. "
+      + "That takes 180 dpi or more"
+  expect problem_with(card.replace("40 lpi", "0.1905 mm")) == "no problem"
+  expect problem_with(card.replace("40 lpi", "0.190499 mm")).ends_with("takes 601 dpi or more")
 }
 
 test "mistakes in the settings are explained" {

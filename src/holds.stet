@@ -37,3 +37,12 @@ pub fn Holds.pose_at(self, slot: Size) -> Size {
 }
 
 pub fn Holds.shortest(self) -> Hold { @by_pose.min() else panic("there's a pose") }
+
+pub fn Holds.are_equal(self) -> Bool { @by_pose.all(hold => hold == @by_pose[0]) }
+
+// Returns the fraction of a rib that a hold gets. It's in lowest terms, so that only the holds'
+// proportions can show in a message, or in how a float is rounded.
+pub fn Holds.share(self, hold: Hold) -> (Int, Int) {
+  common = @slots.gcd(hold)
+  (hold / common, @slots / common)
+}

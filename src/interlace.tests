@@ -1,4 +1,4 @@
-import ./samples { initials, traffic_light }
+import ./samples { initials, traffic_light, with_holds }
 
 fn sketch(card_text: Str, y: Int = 0) -> Text {
   card = Card.read(card_text)
@@ -7,6 +7,11 @@ fn sketch(card_text: Str, y: Int = 0) -> Text {
 
 test "each rib has every pose, from the last to the first" {
   expect sketch(traffic_light) == "bbbbbgggggrrrrr".repeat(40)
+}
+
+// The edges are at 7.5 and 11.25 columns.
+test "holds of 1, 1 and 2 get a quarter, a quarter and a half" {
+  expect sketch(with_holds(traffic_light, [1, 1, 2])) == "bbbbbbbggggrrrr".repeat(40)
 }
 
 // The strips are 7/6 of a column wide, so the fourth holds the centers at 3.5 and 4.5.

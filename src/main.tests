@@ -9,7 +9,7 @@ import ./color { Pixel }
 import ./optics_model { expect_preview_of }
 import ./paper_model { PaperModel }
 import ./pictures { Picture }
-import ./samples { initials, traffic_light }
+import ./samples { initials, traffic_light, with_holds }
 
 fn with_cards(scene: fn()) {
   coarse = traffic_light.replace("600 dpi", "100 dpi")
@@ -163,6 +163,16 @@ test "a color that's named like another color is a mistake" with scenarios {
   })
 }
 
+test "a bad hold, or a hold on a layer, is a mistake on its line" with scenarios {
+  with_cards(() => {
+    write_file("card", card_with(poses: 1, dpi: 600) + "pose p2 hold 0\n")
+    expect run_command("report card")
+      == rejection("card:6: expected a whole number from 1 to 100, but found '0'")
+    write_file("card", card_with(poses: 0, dpi: 600) + "layer l hold 2\npose p1\n")
+    expect run_command("report card") == rejection("card:5: only a pose can have a hold")
+  })
+}
+
 test "the print is saved with its size" with scenarios {
   with_cards(() => {
     expect run_command("print card -o out")
@@ -301,6 +311,28 @@ test "a refused job writes nothing" (saver: Saver) with scenarios {
   with_cards(() => {
     expect run_command("{saver.command} coarse -o out") == refusal
     expect read_file_bytes("out") is none
+  })
+}
+
+test "a hold that would crowd out another pose is refused" (saver: Saver) with scenarios {
+  with_cards(() => {
+    write_file("card", with_holds(card_with(poses: 2, dpi: 600), [1, 15]))
+    expect run_command("{saver.command} card -o out") == CommandResult {
+      exit_code: 1,
+      stderr: "ribbed: refused: at 600 dpi, a rib of 40 lpi has under a column for its narrowest "
+        + "strip, which is 1/16 of it. That takes 640 dpi or more\n",
+    }
+
+    expect read_file_bytes("out") is none
+  })
+}
+
+test "a fine printer has room for the longest hold" with scenarios {
+  with_cards(() => {
+    card = card_with(poses: 2, dpi: 4800).replace("100 5", "25.4 0.254")
+    write_file("card", with_holds(card, [1, 100]))
+    expect run_command("print card -o out")
+      == CommandResult { stderr: "out: print its 4800 x 48 dots at 4800 dpi, with no scaling\n" }
   })
 }
 

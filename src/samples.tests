@@ -15,6 +15,22 @@ pub const traffic_light = """
     rect #0000ff 0 0 2000 2000
   """
 
+// Gives a card's poses these holds, in order.
+pub fn with_holds(card: Str, holds: [Int]) -> Text {
+  var text = "", pose = 0
+  for line in card.lines() {
+    text += line
+    if line.starts_with("pose ") {
+      text += " hold {holds[pose]}"
+      pose += 1
+    }
+
+    text += "\n"
+  }
+
+  text
+}
+
 // Names each pixel by a letter, with k for black and ? for a mixture.
 pub fn initials(pixels: [Pixel]) -> Text {
   letters = pixels.map(pixel => match (pixel.red, pixel.green, pixel.blue) {
