@@ -36,9 +36,17 @@ pub fn Holds.pose_at(self, slot: Size) -> Size {
   @first_slots.partition_point(first => first > slot)
 }
 
+// Returns the middle of a pose's strip, as a fraction of the way from the rib's right edge to its
+// left.
+pub fn Holds.middle_of(self, pose: Int) -> F64 {
+  (F64(@slots - @first_slots[pose]) - F64(@by_pose[pose]) / 2) / F64(@slots)
+}
+
 pub fn Holds.shortest(self) -> Hold { @by_pose.min() else panic("there's a pose") }
 
-pub fn Holds.are_equal(self) -> Bool { @by_pose.all(hold => hold == @by_pose[0]) }
+pub fn Holds.longest(self) -> Hold { @by_pose.max() else panic("there's a pose") }
+
+pub fn Holds.are_equal(self) -> Bool { @shortest() == @longest() }
 
 // Returns the fraction of a rib that a hold gets. It's in lowest terms, so that only the holds'
 // proportions can show in a message, or in how a float is rounded.

@@ -93,6 +93,70 @@ test "a lens that shows every pose draws no warning, and #red can name a color" 
   })
 }
 
+test "the report gives a pose that lingers one row, at the middle of its strip" with scenarios {
+  with_cards(() => {
+    write_file("card", card_with(poses: 2, dpi: 600) + "pose p3 hold 2\n")
+    expect run_command("report card") == CommandResult {
+      stdout: """
+        Ribs     157 at 40 lpi, each over 15.0000 columns
+        Poses    3, with 3.75 to 7.50 columns to a rib
+        Lens     focuses 1.170 mm down, and the print is 1.070 mm down
+        Sweep    the poses repeat after 52.7 degrees
+
+         Tilt  Left eye  Ghosts  Right eye  Ghosts
+        -15.3  p1            3%  p2             0%
+         -2.1  p2            0%  p3            29%
+        +17.7  p3            0%  p3             0%
+
+        """,
+    }
+  })
+}
+
+test "the report finds the narrowest and widest strips among several" with scenarios {
+  with_cards(() => {
+    write_file(
+      "card",
+      with_holds(card_with(poses: 4, dpi: 1200), [5, 2, 3, 7]).replace("p3", "hold"),
+    )
+    expect run_command("report card") == CommandResult {
+      stdout: """
+        Ribs     157 at 40 lpi, each over 30.0000 columns
+        Poses    4, with 3.53 to 12.35 columns to a rib
+        Lens     focuses 1.170 mm down, and the print is 1.070 mm down
+        Sweep    the poses repeat after 52.7 degrees
+
+         Tilt  Left eye  Ghosts  Right eye  Ghosts
+        -14.1  p1            2%  p2             2%
+         -3.3  p2            5%  hold           0%
+         +4.5  hold          0%  p4             3%
+        +20.1  p4            0%  p4             0%
+
+        """,
+    }
+  })
+}
+
+test "a pose that uses another doesn't get its hold" with scenarios {
+  with_cards(() => {
+    poses = "pose p1 hold 3\nrect #ff0000 0 0 10 1\npose p2\nuse p1 at 20 0\n"
+    write_file("card", card_with(poses: 0, dpi: 720) + poses)
+    expect run_command("report card") == CommandResult {
+      stdout: """
+        Ribs     157 at 40 lpi, each over 18.0000 columns
+        Poses    2, with 4.50 to 13.50 columns to a rib
+        Lens     focuses 1.170 mm down, and the print is 1.070 mm down
+        Sweep    the poses repeat after 52.7 degrees
+
+         Tilt  Left eye  Ghosts  Right eye  Ghosts
+         -2.1  p1            0%  p1             0%
+        +24.3  p2            7%  p1            20%
+
+        """,
+    }
+  })
+}
+
 test "the report warns of a lens that can't show the poses in turn" with scenarios {
   set_time_limit(120s)
   with_cards(() => {

@@ -3,7 +3,7 @@ import parallel
 import unicode
 import ./card { Card }
 import ./rig { Rig, angle_to, rays_per_rib }
-import ./strips { Owner }
+import ./strips { Owner, Strips }
 import ./viewer { Eye, Tilt, max_tilt }
 
 pub data Report { text: Text, warning: Text? }
@@ -18,17 +18,22 @@ pub fn report(card: Card) -> Report {
 
 fn describe(card: Card, rows: [Row]) -> Text {
   columns_per_rib = card.strips.pitch.columns_per_rib()
-  columns_per_pose = columns_per_rib / F64(card.poses.size)
   lens = card.plastic.lens
   sweep = 2 * angle_to(card, 1)
   """
     Ribs     {card.ribs} at {card.spacing.label()}, each over {columns_per_rib.to_fixed(4)} columns
-    Poses    {card.poses.size}, each with {columns_per_pose.to_fixed(2)} columns to a rib
+    Poses    {card.poses.size}, {strip_widths(card.strips)} columns to a rib
     Lens     focuses {lens.focal_depth().to_fixed(3)} mm down, and the print is {lens.thickness.to_fixed(3)} mm down
     Sweep    the poses repeat after {sweep.to_fixed(1)} degrees
 
     {tilt_table(card, rows)}
     """
+}
+
+fn strip_widths(strips: Strips) -> Text {
+  narrowest = strips.width_of(strips.holds.shortest()).to_fixed(2)
+  widest = strips.width_of(strips.holds.longest()).to_fixed(2)
+  if strips.holds.are_equal() { "each with {narrowest}" } else { "with {narrowest} to {widest}" }
 }
 
 // Returns a row for each pose, in the card's order.
@@ -102,7 +107,7 @@ pub fn tilts_for_poses(card: Card) -> List<Tilt> {
 // Returns the tilt at which the left eye looks through a crest at the middle of a pose's strip, or
 // that far past it.
 fn aim_at(card: Card, pose: Int, ribs_past: F64 = 0) -> Tilt {
-  card.viewer.tilt_for(:left, angle_to(card, (F64(pose) + 0.5) / F64(card.poses.size) + ribs_past))
+  card.viewer.tilt_for(:left, angle_to(card, card.strips.holds.middle_of(pose) + ribs_past))
 }
 
 // The pose that an eye sees most of, if it sees any, and the fraction of its rays that land

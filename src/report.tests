@@ -1,4 +1,4 @@
-import ./samples { traffic_light }
+import ./samples { traffic_light, with_holds }
 
 fn impression_of(card: Card, eye: Eye, tilt: Tilt) -> Impression {
   owners = card.strips.assign(card.ribs)
@@ -6,12 +6,17 @@ fn impression_of(card: Card, eye: Eye, tilt: Tilt) -> Impression {
 }
 
 type PoseTotal = Int where 2 <= it <= 12
+type ShortHold = Int where 1 <= it <= 4
 type Hundredths = Int where 10 <= it <= 99
 
-test "tilting from left to right plays the poses in order" (poses: PoseTotal, extra: Hundredths) {
+test "tilting from left to right plays the poses in order" (
+  poses: PoseTotal,
+  extra: Hundredths,
+  holds: [ShortHold; 12],
+) {
   var text = traffic_light.cut_text("pose").0.replace("40 lpi", "40.{extra} lpi")
   for pose in 0..poses { text += "pose {pose}\n" }
-  card = Card.read(text)
+  card = Card.read(each(text, with_holds(text.replace("600 dpi", "2400 dpi"), holds)))
   tilts = tilts_for_poses(card)
   for pose in 0..poses {
     if pose > 0 { expect tilts[pose - 1] < tilts[pose] }

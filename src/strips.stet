@@ -3,7 +3,7 @@
 // Each rib has a strip for each pose, as wide as its share of the holds, and a column belongs to
 // the strip that its center is in. That's worked out from the column's number alone, so no error
 // builds up.
-import ./holds { Holds }
+import ./holds { Hold, Holds }
 import ./spacing { Pitch }
 
 // These limits leave room for the widest card on the finest printer. Left of the print, columns and
@@ -28,6 +28,12 @@ pub fn Strips.new(pitch: Pitch, holds: Holds) -> Strips {
   }
 
   Strips { pitch, holds }
+}
+
+// Returns how many columns wide the ideal strip for this hold is.
+pub fn Strips.width_of(self, hold: Hold) -> F64 {
+  (parts, whole) = @holds.share(hold)
+  @pitch.columns_per_rib() * F64(parts) / F64(whole)
 }
 
 // Whether a column's center is in the ideal strip of this rib and pose. A slot's left edge is at
