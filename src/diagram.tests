@@ -1,4 +1,4 @@
-import ./samples { traffic_light }
+import ./samples { traffic_light, with_holds }
 
 // Returns the x at which each of an eye's rays ends.
 fn landings(svg: Str, eye: Eye) -> List<F64> {
@@ -19,6 +19,17 @@ test "each eye's rays end on the strip that it sees" {
   expect landings(svg, :left).size == rays_shown
   expect landings(svg, :left)[..rays_shown - 1].all(x => 500 < x < 600)
   expect landings(svg, :right)[..rays_shown - 1].all(x => 400 < x < 500)
+}
+
+test "a pose that lingers has a wider strip" {
+  svg = diagram(Card.read(with_holds(traffic_light.replace("600", "640"), [1, 1, 2])), 0)
+
+  // The print's ribs are a little wider than the plastic's 300 pixels.
+  for pose, pixels in [75, 75, 150] {
+    rects = svg.split_text("<rect x=").filter(rect => rect.cut('>').0.contains(pose_color(pose, 3)))
+    expect rects.size >= ribs_shown
+      and rects.all(rect => rect.cut('>').0.contains("width=\"{pixels}."))
+  }
 }
 
 test "a pose's name can't break the picture" {

@@ -6,6 +6,7 @@ import server/scenarios {
 import tasks
 import unix { SignalKind }
 import ./color { Pixel }
+import ./holds { Hold }
 import ./optics_model { expect_preview_of }
 import ./paper_model { PaperModel }
 import ./pictures { Picture }
@@ -74,8 +75,10 @@ fn card_with(poses: Int, dpi: Int, width: Str = "100", thickness: F64 = 1.07) ->
 }
 
 test "a lens that shows every pose draws no warning, and #red can name a color" with scenarios {
+  plain = card_with(poses: 3, dpi: 600)
+  card = each(plain, with_holds(plain, [2, 2, 2]))
   with_cards(() => {
-    write_file("card", card_with(poses: 3, dpi: 600) + "color #red #ff0000\nrect #red 0 0 10 1\n")
+    write_file("card", card + "color #red #ff0000\nrect #red 0 0 10 1\n")
     expect run_command("report card") == CommandResult {
       stdout: """
         Ribs     157 at 40 lpi, each over 15.0000 columns
@@ -262,7 +265,17 @@ fn picture_from(card: Str, command: Str, options: Str = "") -> Picture {
 
 // A card that's two dots high. Each pose has its own red, and a green mark that fills one rib. On
 // the top row the marks count in from the right edge, and on the bottom one from the left.
-data MarkedCard { width_tenths: Int, millionths: Int, is_lpi: Bool, dpi: Int, poses: Int }
+data MarkedCard {
+  width_tenths: Int,
+  millionths: Int,
+  is_lpi: Bool,
+  dpi: Int,
+  poses: Int,
+  holds: List<Int> = [],
+}
+
+// The poses that have no hold on their line have 1.
+fn MarkedCard.all_holds(self) -> List<Int> { @holds + List.filled(@poses - @holds.size, 1) }
 
 // Returns a rib's width in millimeters, as a fraction.
 fn MarkedCard.rib_width(self) -> (Int, Int) {
@@ -270,6 +283,11 @@ fn MarkedCard.rib_width(self) -> (Int, Int) {
 }
 
 fn MarkedCard.ribs(self) -> Int { @width_tenths * @rib_width().1 / (10 * @rib_width().0) }
+
+fn MarkedCard.least_dpi(self) -> Int {
+  holds = @all_holds().sorted()
+  (254 * @rib_width().1 * holds.sum()).ceil_div(10 * @rib_width().0 * holds[0])
+}
 
 fn MarkedCard.marked_rib(self, pose: Int, row: Int) -> Int {
   if row == 0 { @ribs() - 1 - pose } else { pose }
@@ -288,7 +306,8 @@ fn MarkedCard.file(self) -> Text {
 
     """
   for pose in 0..@poses {
-    file += "pose {pose}\nrect #{(20 * pose).hex(2)}0000 0 0 2000 2000\n"
+    ending = if @holds.get(pose) is some(hold) { " hold {hold}" } else { "" }
+    file += "pose {pose}{ending}\nrect #{(20 * pose).hex(2)}0000 0 0 2000 2000\n"
     for row in 0..2 {
       left = width / 2 + (F64(@marked_rib(pose, row)) - F64(@ribs()) / 2) * rib
       file += "rect #{(20 * pose).hex(2)}ff00 {left} {F64(row) * row_height} {rib} {row_height}\n"
@@ -301,12 +320,13 @@ fn MarkedCard.file(self) -> Text {
 // The model walks along the row, and moves to the next strip whenever a dot's center passes an
 // edge. Its lengths are millimeters times a common denominator.
 fn MarkedCard.model_row(self, row: Int) -> List<Pixel> {
-  dot = 254 * @rib_width().1 * @poses
+  holds = @all_holds()
+  dot = 254 * @rib_width().1 * holds.sum()
   strip = 10 * @rib_width().0 * @dpi
   var pixels = List<Pixel>(), edge: i128 = 0
   for rib in 0..@ribs() {
     for pose in reverse 0..@poses {
-      edge += strip
+      edge += strip * holds[pose]
       green: u8 = if rib == @marked_rib(pose, row) { 255 } else { 0 }
       while i128(pixels.size) * dot + dot / 2 < edge {
         pixels.push(Pixel { red: u8(20 * pose), green, blue: 0 })
@@ -334,6 +354,16 @@ test "every dot of a wide print with an awkward spacing is right" with scenarios
 
     // A strip here is only 1.00002 columns wide.
     MarkedCard { width_tenths: 12_345, millionths: 75_123_457, is_lpi: true, dpi: 601, poses: 8 },
+
+    // So is the narrowest of these.
+    MarkedCard {
+      width_tenths: 20_000,
+      millionths: 75_123_457,
+      is_lpi: true,
+      dpi: 601,
+      poses: 3,
+      holds: [97, 19, 36],
+    },
   )
   with_cards(() => expect_marked_print(card))
 }
@@ -360,6 +390,35 @@ test "every dot of a print is right" (
 
   card = MarkedCard { width_tenths, millionths, is_lpi, dpi: least_dpi + spare_dpi, poses }
   with_cards(() => expect_marked_print(card))
+}
+
+test "every dot of a print with holds is right" (
+  width_tenths: WidthTenths,
+  fine: Millionths,
+  is_lpi: Bool,
+  poses: Poses,
+  drawn: [Hold; 12],
+  spare_dpi: u8,
+) with scenarios {
+  millionths = if is_lpi { 5_100_000 + 3 * fine } else { 3_000_000 + 2 * fine }
+  holds = drawn[..poses].map(hold => Int(hold))
+  var card = MarkedCard {
+    width_tenths: 50 + width_tenths / 3,
+    millionths,
+    is_lpi,
+    dpi: 0,
+    poses,
+    holds,
+  }
+
+  card.dpi = card.least_dpi() + spare_dpi
+  with_cards(() => {
+    expect_marked_print(card)
+
+    write_file("card", MarkedCard { ..card, dpi: card.least_dpi() - 1 }.file())
+    result = run_command("print card -o out")
+    expect result.exit_code == 1 and result.stderr.contains("That takes {card.least_dpi()} dpi")
+  })
 }
 
 // The commands that save a picture.
@@ -561,13 +620,22 @@ test "the saved preview plays the poses in order" with scenarios {
   })
 }
 
+test "with holds too, the preview is drawn at the report's tilts" with scenarios {
+  with_cards(() => {
+    card = with_holds(traffic_light, [1, 1, 2]).replace("0.5 thickness 1.35", "0.42 thickness 1.07")
+    expect picture_from(card, "preview", "--size 100")
+      == picture_from(card, "preview", "--size 100 --tilt -15.3 --tilt -2.1 --tilt 17.7")
+  })
+}
+
 test "the saved preview shows what the plastic does to the saved print" with scenarios {
   tilt = each(-60.0, -23.0, 0.0, 9.5, 41.0)
   through = each(none, 1.9, 2.3)
+  card = each(optics_model.card, with_holds(optics_model.card, [2, 1, 4]))
   with_cards(() => {
-    print = picture_from(optics_model.card, "print")
+    print = picture_from(card, "print")
     plastic = if through is some(spacing) { "--through {spacing}" } else { "" }
-    preview = picture_from(optics_model.card, "preview", "--size 160 --tilt {tilt} {plastic}")
+    preview = picture_from(card, "preview", "--size 160 --tilt {tilt} {plastic}")
     expect_preview_of(print, preview, tilt, through else 2, size: 160)
   })
 }
@@ -830,7 +898,7 @@ fn expect_marked_paper(card: MarkedCard, paper: Str, bleed_tenths: Int) {
     rib_dots: (10 * card.dpi * card.rib_width().0, 254 * card.rib_width().1),
     own_rib_dots: previewed.plastic.rib_width / previewed.column_width,
     ribs: card.ribs(),
-    poses: card.poses,
+    holds: card.all_holds(),
   }
 
   model.expect_picture(picture_from(file, "impose", options))
@@ -865,4 +933,61 @@ test "every dot is right with a fine printer, or the widest bleed" with scenario
   (dpi, paper, bleed_tenths) = each((401, "60x32", 15), (401, "45x24", 0), (121, "121x58", 200))
   card = MarkedCard { width_tenths: 60, millionths: 40_070_000, is_lpi: true, dpi, poses: dpi / 40 }
   with_cards(() => expect_marked_paper(card, paper, bleed_tenths))
+}
+
+type ShortHold = Int where 2 <= it <= 5
+
+test "every dot of the paper is right with holds" (
+  fine: Millionths,
+  drawn: [ShortHold; 3],
+  spare_dpi: Percent,
+  bleed: Percent,
+) with scenarios {
+  set_time_limit(120s)
+  holds = drawn.map(hold => Int(hold))
+  millionths = 2_000_000 + 3 * fine
+  var card = MarkedCard { width_tenths: 103, millionths, is_lpi: false, dpi: 0, poses: 3, holds }
+  card.dpi = card.least_dpi() + spare_dpi / 5
+  with_cards(() => expect_marked_paper(card, "75x40", bleed / 2))
+}
+
+fn answer_to(card: Str, command: Str) -> (CommandResult, List<u8>?) {
+  write_file("card", card)
+  (run_command(command), read_file_bytes("out"))
+}
+
+test "only the holds' proportions show in any answer" with scenarios {
+  set_time_limit(120s)
+  command = each(
+    "report card",
+    "print card -o out",
+    "preview card -o out --size 16",
+    "calibrate card -o out --bands 2",
+    "rays card -o out",
+    "impose card --paper 46x23 -o out",
+  )
+  card = traffic_light.replace("25.4", "5").replace("600 dpi", "{each(119, 120, 180, 243)} dpi")
+  with_cards(() => {
+    for hold in [2, 7, 100] {
+      expect answer_to(with_holds(card, [hold, hold, hold]), command) == answer_to(card, command)
+    }
+
+    expect answer_to(with_holds(card, [69, 46, 92]), command)
+      == answer_to(with_holds(card, [3, 2, 4]), command)
+  })
+}
+
+test "holds change neither the calibration sheet nor the paper's plan" with scenarios {
+  with_cards(() => {
+    card = inch_card().replace("p1", "p1 hold 2").replace("p2", "p2 hold 1")
+    expect answer_to(card, "calibrate card -o out")
+      == answer_to(inch_card(), "calibrate card -o out")
+    expect plan_for(card, "--paper 90x50") == """
+      Paper    900 x 500 dots at 254 dpi
+      Copies   2, 2 across and 1 down
+      Columns  146-399 500-753
+      Rows     123-376
+
+      """
+  })
 }

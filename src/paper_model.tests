@@ -11,7 +11,7 @@ pub data PaperModel {
   rib_dots: (Int, Int),  // A rib's width at the card's spacing, as a fraction.
   own_rib_dots: F64,
   ribs: Int,
-  poses: Int,
+  holds: List<Int>,
 }
 
 // Returns the first dots on the plan's line of columns or rows.
@@ -82,13 +82,22 @@ fn PaperModel.dots(self, tenths: Int) -> Int { (tenths * @dpi).ceil_div(254) }
 // Steps toward the print a rib at a time, and looks for a column of the strip that it comes to.
 fn PaperModel.dot_of_bleed(self, x: Int, y: Int) -> Pixel {
   var strip = @strip_at(x)
-  while strip < 0 { strip += @poses }
-  while strip >= @ribs * @poses { strip -= @poses }
+  while strip < 0 { strip += @holds.size }
+  while strip >= @ribs * @holds.size { strip -= @holds.size }
   column = @print.width().partition_point(column => @strip_at(column) < strip)
   expect @strip_at(column) == strip
   @print.rows[y.clamp(0, @print.height() - 1)][column]
 }
 
+// Starts at the edge of the rib that a column's center is under, and passes each strip that ends by
+// that center.
 fn PaperModel.strip_at(self, x: Int) -> Int {
-  ((2 * x + 1) * @rib_dots.1 * @poses).floor_div(2 * @rib_dots.0)
+  (center, rib) = ((2 * x + 1) * @rib_dots.1, 2 * @rib_dots.0)
+  var strip = center.floor_div(rib) * @holds.size, edge = 0
+  for hold in reverse @holds {
+    edge += hold * rib
+    if edge <= center.floor_mod(rib) * @holds.sum() { strip += 1 }
+  }
+
+  strip
 }
