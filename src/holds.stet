@@ -13,6 +13,12 @@ pub type Holds {
   claim @slots == @by_pose.sum() and @slots >= 1 and @first_slots.size == @by_pose.size
   claim every pose in 0..@by_pose.size { @first_slots[pose] == @by_pose[pose + 1..].sum() }
 
+  // Each strip ends within the rib, and left of the earlier poses' strips.
+  claim every pose, hold in @by_pose {
+    @first_slots[pose] + hold <= @slots
+      and every earlier in 0..pose { @first_slots[pose] + hold <= @first_slots[earlier] }
+  }
+
 pub fn Holds.new(take by_pose: List<Hold>) -> Holds {
   require not by_pose.is_empty()
 

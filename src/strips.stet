@@ -50,13 +50,19 @@ pub fn Strips.owner(self, column: Column) -> Owner {
 
   center = (2 * i128(column) + 1) * @pitch.ribs * @holds.slots
   slot = Int(center.floor_div(2 * i128(@pitch.columns)))
-  Owner { rib: slot.floor_div(@holds.slots), pose: @holds.pose_at(slot.floor_mod(@holds.slots)) }
+  rib = slot.floor_div(@holds.slots)
+  pose = @holds.pose_at(slot.floor_mod(@holds.slots))
+  proof covers_its_slots(self, rib, pose, column)
+  Owner { rib, pose }
 }
 
 // Returns the first column that a pose has under one of the print's ribs.
 pub fn Strips.column_of(self, owner: Owner) -> Int {
+  proved require owner.rib >= 0, owner.pose < @holds.by_pose.size
+
   claim result >= 0 and @covers(owner.rib, owner.pose, result)
 
+  proof strip_has_a_column(self, owner.rib, owner.pose, owner.rib + 1)
   @first_column(owner.rib * @holds.slots + @holds.first_slots[owner.pose])
 }
 
@@ -88,7 +94,7 @@ pub fn Strips.assign(self, ribs: Size) -> List<Owner> {
   prove every rib in 0..ribs {
     every pose in 0..@holds.by_pose.size { owners.has(Owner { rib, pose }) }
   } by {
-    // A strip is at least a column wide, so the first column that reaches it is inside it.
+    strip_has_a_column(self, rib, pose, ribs)
     spec column = @slot_start(rib * @holds.slots + @holds.first_slots[pose])
     one_owner_each(self, column, owners[column], Owner { rib, pose })
   }
@@ -100,11 +106,37 @@ spec fn Strips.slot_start(self, slot: Int) -> Int {
   (2 * slot * @pitch.columns + @pitch.ribs * @holds.slots - 1) / (2 * @pitch.ribs * @holds.slots)
 }
 
+spec fn Strips.slot_at(self, column: Int) -> Int {
+  ((2 * column + 1) * @pitch.ribs * @holds.slots).floor_div(2 * @pitch.columns)
+}
+
+// A strip covers a column just when it has the slot that the column's center is in.
+proof fn covers_its_slots(strips: Strips, rib: Int, pose: Int, column: Int) {
+  require 0 <= pose < strips.holds.by_pose.size
+
+  spec from = rib * strips.holds.slots + strips.holds.first_slots[pose]
+  claim strips.covers(rib, pose, column)
+    == (from <= strips.slot_at(column) < from + strips.holds.by_pose[pose])
+}
+
+// A strip is at least a column wide, so the first column that reaches it is inside it.
+proof fn strip_has_a_column(strips: Strips, rib: Int, pose: Int, ribs: Int) {
+  require 0 <= rib < ribs, 0 <= pose < strips.holds.by_pose.size
+
+  spec column = strips.slot_start(rib * strips.holds.slots + strips.holds.first_slots[pose])
+  claim strips.covers(rib, pose, column)
+  claim 0 <= column < strips.slot_start(ribs * strips.holds.slots)
+}
+
 // No column is in two strips.
 pub proof fn one_owner_each(strips: Strips, column: Int, one: Owner, other: Owner) {
   require strips.covers(one.rib, one.pose, column), strips.covers(other.rib, other.pose, column)
 
   claim one == other
+
+  covers_its_slots(strips, one.rib, one.pose, column)
+  covers_its_slots(strips, other.rib, other.pose, column)
+  prove one.rib == other.rib
 }
 
 pub proof fn center_is_under_rib(strips: Strips, column: Int, owner: Owner, ribs: Int) {
@@ -121,6 +153,10 @@ pub proof fn edge_is_near(strips: Strips, column: Int, left: Owner, right: Owner
 
   spec slot = right.rib * strips.holds.slots + strips.holds.first_slots[right.pose]
   claim is_within_half(column, slot * strips.pitch.columns, strips.holds.slots * strips.pitch.ribs)
+
+  if strips.covers(right.rib, right.pose, column - 1) {
+    one_owner_each(strips, column - 1, left, right)
+  }
 }
 
 // Whether a whole number is within a half of a fraction.
