@@ -163,3 +163,28 @@ pub proof fn edge_is_near(strips: Strips, column: Int, left: Owner, right: Owner
 pub spec fn is_within_half(whole: Int, numerator: Int, denominator: Int) -> Bool {
   (2 * whole - 1) * denominator <= 2 * numerator <= (2 * whole + 1) * denominator
 }
+
+// Only the holds' proportions matter: multiplying them all by one factor moves no column.
+pub proof fn only_proportions_matter(strips: Strips, scaled: Strips, factor: Int, column: Column) {
+  spec holds = strips.holds.by_pose
+
+  require scaled.pitch == strips.pitch, scaled.holds.by_pose.size == holds.size
+  require every pose, hold in holds { scaled.holds.by_pose[pose] == factor * hold }
+
+  claim scaled.owner(column) == strips.owner(column)
+
+  spec owner = strips.owner(column)
+  sums_scale(holds, scaled.holds.by_pose, factor, 0)
+  sums_scale(holds, scaled.holds.by_pose, factor, owner.pose + 1)
+  one_owner_each(scaled, column, owner, scaled.owner(column))
+}
+
+proof fn sums_scale(holds: [Hold], scaled: [Hold], factor: Int, from: Int) {
+  require 0 <= from <= holds.size, scaled.size == holds.size
+  require every pose, hold in holds { scaled[pose] == factor * hold }
+  decreases holds.size - from
+
+  claim scaled[from..].sum() == factor * holds[from..].sum()
+
+  if from < holds.size { sums_scale(holds, scaled, factor, from + 1) }
+}
