@@ -74,9 +74,25 @@ pose first
 pose second
   rect #00ff00 0 0 2000 1
 END
-runs=$("$PROGRAM" print edge -o /dev/stdout 2> err | tail -c $((3 * 376)) |
-  od -An -v -tx1 | tr -d ' \n' | fold -w 6 | uniq -c | tr -s ' \n' ' ')
+
+# Prints the runs of color in this many dots at the end of a card's print.
+last_runs() {
+  "$PROGRAM" print "$1" -o /dev/stdout 2> err | tail -c $((3 * $2)) |
+    od -An -v -tx1 | tr -d ' \n' | fold -w 6 | uniq -c | tr -s ' \n' ' '
+}
+
+runs=$(last_runs edge 376)
 [ "$runs" = ' 1 00ff00 125 ff0000 125 00ff00 125 0000ff ' ] || { echo "the far edge: $runs"; exit 1; }
+
+# With holds of 100 and 1, the last two strips meet at 787,018.7 columns.
+sed 's/^pose first/& hold 100/' edge > held
+runs=$(last_runs held 251)
+[ "$runs" = ' 1 ff0000 3 00ff00 247 0000ff ' ] || { echo "the far edge, with holds: $runs"; exit 1; }
+
+# The most poses that a card may have, nearly all with the longest hold.
+{ cat held; seq -f 'pose %.0f hold 100' 999998; } > crowded
+expect_exit 1 "$PROGRAM" report crowded
+expect_text err '1/99999901 of it. That takes 4004996036 dpi or more'
 
 # The largest paper on the finest printer, with the smallest card and the widest.
 sed 's/^size .*/size 0.64 0.001/' wide > speck
