@@ -96,7 +96,7 @@ Lengths are in millimeters, from the card's top left corner. Indenting is option
     pose upright
       rect #1b1f4b 0 0 100 70                   // corner, width and height
       use acrobat at 30 45
-    pose handstand
+    pose handstand hold 2                       // optional: 1 to 100, or 1 if you give none
       rect #1b1f4b 0 0 100 70
       use acrobat at 70 40 turn 180 scale 1.5 mirror
 
@@ -105,18 +105,29 @@ A color's name can be any word that isn't itself a `#rrggbb` or `#rrggbbaa`.
 Later shapes cover earlier ones. `use` draws a layer or a pose from above, and layers can use layers.
 Its options go in that order, and any can be left out. `turn` is in degrees, clockwise.
 
+A `hold` makes a pose linger. Each pose has one strip under each rib, and they share the rib in
+proportion to their holds, which are whole numbers. So holds of 1, 1 and 2 get a quarter, a quarter
+and a half, and `report` gives the narrowest and widest strips:
+
+    Poses    3, with 3.75 to 7.50 columns to a rib
+
+A longer hold narrows the other strips. If one would be under a column wide, the job is refused, and
+you're told what dpi it takes. A layer can't have a hold, and `use` takes only a pose's shapes.
+
 Level edges are printed crisp, so a level line that's thinner than a printer's dot can be lost.
 
 ## What's proved, and what's tested
 Proved, for every card:
 - **Strips never drift.** Each column of a print is in the strip that its center is in, so every edge
-  between strips is within half a dot of where the card's spacing and printer put it.
+  between strips is within half a dot of where the card's spacing, printer and holds put it.
+- **Only the holds' proportions decide a column's pose.** Multiplying them all by one number moves
+  no column. That it changes no report, picture or message either is only tested.
 - **The print has as many whole ribs as fit,** and is at most half a dot wider than the card.
 - **Every column belongs to exactly one pose,** and none under a rib is left out. In every row, each
   dot has the color that was worked out for its own pose and rib. Working it out is only tested.
-- **Every pose has a column under every rib.** No card is accepted if its ribs are narrower than one
-  column for each pose, and no other card is refused as too coarse. That a good card isn't rejected
-  as a mistake is only tested.
+- **Every pose has a column under every rib.** No card is accepted if a pose's share of a rib is
+  narrower than a column, and no other card is refused as too coarse. That a good card isn't rejected
+  as a mistake, and the dpi that a refusal names, are only tested.
 - **Every copy on the paper is the print, dot for dot.** With their borders, the copies are inside
   the frame and clear of each other, and no mark covers a print or its bleed.
 - **Each copy is within half a dot** of being centered under whole ribs of one piece of plastic. That
@@ -146,7 +157,7 @@ Only tested:
 - **Reading the card file,** and drawing its shapes. A rib's color is compared with the average of
   2,000 points. Long and repetitive cards are read within limits on time and memory.
 - **The saved print.** Every dot is compared with a model, on cards up to 2 m wide with a mark under
-  one rib of each pose. The far edge is also checked at 10,000 dpi.
+  one rib of each pose, with and without holds. The far edge is also checked at 10,000 dpi.
 - **The saved paper, with its crop marks and frame.** On small paper, every dot is compared with a
   model, given the saved print and the printed plan. Rays are traced through plastic that's laid on
   the first copy, to see that the frame turns dark and that all the copies show the same pose.
