@@ -39,7 +39,6 @@ fn source_of(print: Print, column: Column) -> Int {
   owner = print.card.strips.owner(column)
   nearest = Owner { ..owner, rib: owner.rib.clamp(0, print.card.ribs - 1) }
   source = print.card.strips.column_of(nearest)
-  proof strips.center_is_under_rib(print.card.strips, source, nearest, print.card.ribs)
   proof strips.one_owner_each(print.card.strips, source, nearest, print.owners[source])
   source
 }

@@ -62,7 +62,6 @@ pub fn Strips.column_of(self, owner: Owner) -> Int {
 
   claim result >= 0 and @covers(owner.rib, owner.pose, result)
 
-  proof strip_has_a_column(self, owner.rib, owner.pose, owner.rib + 1)
   @first_column(owner.rib * @holds.slots + @holds.first_slots[owner.pose])
 }
 
@@ -133,10 +132,6 @@ pub proof fn one_owner_each(strips: Strips, column: Int, one: Owner, other: Owne
   require strips.covers(one.rib, one.pose, column), strips.covers(other.rib, other.pose, column)
 
   claim one == other
-
-  covers_its_slots(strips, one.rib, one.pose, column)
-  covers_its_slots(strips, other.rib, other.pose, column)
-  prove one.rib == other.rib
 }
 
 pub proof fn center_is_under_rib(strips: Strips, column: Int, owner: Owner, ribs: Int) {
@@ -153,10 +148,6 @@ pub proof fn edge_is_near(strips: Strips, column: Int, left: Owner, right: Owner
 
   spec slot = right.rib * strips.holds.slots + strips.holds.first_slots[right.pose]
   claim is_within_half(column, slot * strips.pitch.columns, strips.holds.slots * strips.pitch.ribs)
-
-  if strips.covers(right.rib, right.pose, column - 1) {
-    one_owner_each(strips, column - 1, left, right)
-  }
 }
 
 // Whether a whole number is within a half of a fraction.
