@@ -39,6 +39,8 @@ pub fn Holds.pose_at(self, slot: Size) -> Size {
 
   claim result < @by_pose.size and 0 <= slot - @first_slots[result] < @by_pose[result]
 
+  // The bleed asks this for every dot, so a card without holds skips the search.
+  if @slots == @by_pose.size { return @slots - 1 - slot }
   @first_slots.partition_point(first => first > slot)
 }
 
