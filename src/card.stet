@@ -7,7 +7,7 @@ import ./strips { Strips }
 import ./viewer { Viewer }
 import ./words { Mistake, Words }
 
-const max_poses = 1_000_000
+type PoseCount = Int where 1 <= it <= 1_000_000
 
 pub type Card {
   pub readonly width: Side,
@@ -115,7 +115,7 @@ fn Card.new(settings: Settings, take poses: List<Drawing>) -> Card {
   lens = settings.lens else fail missing("lens radius 0.4 thickness 1.05 index 1.56")
   viewer = settings.viewer else Viewer {}
   if poses.is_empty() { fail missing("pose handstand") }
-  if poses.size > max_poses { fail mistake("the card has over a million poses") }
+  if PoseCount.of(poses.size) is none { fail mistake("the card has over a million poses") }
   ribs = spacing.ribs_across(width)
   if ribs == 0 { fail mistake("the card is narrower than one rib") }
   strips = strips_for(spacing, dpi, Holds(poses.map(pose => pose.hold)))

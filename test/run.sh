@@ -93,6 +93,9 @@ runs=$(last_runs held 251)
 { cat held; seq -f 'pose %.0f hold 100' 999998; } > crowded
 expect_exit 1 "$PROGRAM" report crowded
 expect_text err '1/99999901 of it. That takes 4004996036 dpi or more'
+echo 'pose one_more' >> crowded
+expect_exit 2 "$PROGRAM" report crowded
+expect_text err 'over a million poses'
 
 # The largest paper on the finest printer, with the smallest card and the widest.
 sed 's/^size .*/size 0.64 0.001/' wide > speck
