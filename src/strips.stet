@@ -167,6 +167,12 @@ pub proof fn only_proportions_matter(strips: Strips, scaled: Strips, factor: Int
   spec owner = strips.owner(column)
   sums_scale(holds, scaled.holds.by_pose, factor, 0)
   sums_scale(holds, scaled.holds.by_pose, factor, owner.pose + 1)
+  spec from = owner.rib * strips.holds.slots + strips.holds.first_slots[owner.pose]
+  spec center = (2 * column + 1) * strips.pitch.ribs * strips.holds.slots
+  spec slot_width = 2 * strips.pitch.columns
+
+  // The strip's edges and the column's center all grow by the factor, so they stay in order.
+  order_scales(from * slot_width, center, (from + holds[owner.pose]) * slot_width, factor)
   one_owner_each(scaled, column, owner, scaled.owner(column))
 }
 
@@ -178,4 +184,10 @@ proof fn sums_scale(holds: [Hold], scaled: [Hold], factor: Int, from: Int) {
   claim scaled[from..].sum() == factor * holds[from..].sum()
 
   if from < holds.size { sums_scale(holds, scaled, factor, from + 1) }
+}
+
+proof fn order_scales(low: Int, middle: Int, high: Int, factor: Int) {
+  require low <= middle < high, factor > 0
+
+  claim factor * low <= factor * middle < factor * high
 }
