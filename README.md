@@ -117,43 +117,54 @@ you're told what dpi it takes. A layer can't have a hold, and `use` takes only a
 Level edges are printed crisp, so a level line that's thinner than a printer's dot can be lost.
 
 ## What's proved, and what's tested
-Proved, for every card:
-- **Strips never drift.** Each column of a print is in the strip that its center is in, so every edge
-  between strips is within half a dot of where the card's spacing, printer and holds put it.
+The proofs hold for every card. They begin once the card file's lines have been read, and end at the
+rows of dots, before those are saved. They don't rule out a crash.
+
+Proved of the print:
+- **Strips never drift.** Each column is in the strip that its center is in. So every edge between
+  strips is within half a dot of where the card's spacing, printer and holds put it.
+- **Every column belongs to exactly one pose,** and none under a rib is left out. Each dot has the
+  color that was worked out for its own pose and rib. Working that color out is only tested.
+- **Every pose has a column under every rib.** No card is accepted if a pose's share of a rib is
+  narrower than a column, and no other card's print is refused as too coarse. That a good card isn't
+  rejected as a mistake is only tested.
 - **Only the holds' proportions decide a column's pose.** Multiplying them all by one number moves
   no column. That it changes no report, picture or message either is only tested.
 - **The print has as many whole ribs as fit,** and is at most half a dot wider than the card.
-- **Every column belongs to exactly one pose,** and none under a rib is left out. In every row, each
-  dot has the color that was worked out for its own pose and rib. Working it out is only tested.
-- **Every pose has a column under every rib.** No card is accepted if a pose's share of a rib is
-  narrower than a column, and no other card is refused as too coarse. That a good card isn't rejected
-  as a mistake, and the dpi that a refusal names, are only tested.
-- **Every copy on the paper is the print, dot for dot.** With their borders, the copies are inside
-  the frame and clear of each other, and no mark covers a print or its bleed.
-- **Each copy is within half a dot** of being centered under whole ribs of one piece of plastic. That
-  those ribs are as wide as the preview's, and that as many copies as fit are used, is only tested.
-- **The bleed's strips never drift.** Each of its columns repeats one that the same pose has under the
-  print's nearest rib. That pose is the one whose strip the column's center is in.
-- **Paper is refused exactly when** it's smaller than one print with its bleed, border and frame. The
-  size that the refusal names is only tested.
-- **Nothing is saved** until a card has been accepted, and the output has been found to be another
-  file than the card's. Whether two names are one file is the system's answer, at that moment.
-- **No report or plan is printed, and no card is read,** until standard output (for those two) and
-  standard error have been found not to lead to the card's file. Keeping the help and complaints
-  about the command line out of a card is only tested.
-- **A calibration band doesn't drift.** The share of white that's worked out for a column is exactly
-  that of the ideal band. Turning it into a gray, placing it and labeling the band are only tested.
-- **The report has no warning exactly when** its rows show the left eye every pose, in order, at
-  rising tilts. Tracing the rows, printing them and naming the poses are only tested.
-- **The step that a warning advises draws no warning,** and any smaller one draws the same
-  advice. If a sheet of several bands has no warning, its step slips by at least a column across
-  the card's ribs. That the advice asks for no more than that, the limits of 2.3 and 100 columns,
-  and printing the warnings are only tested.
 
-The proofs begin once the card file's lines have been read, and end at the rows of dots. They don't
-rule out a crash: indexes and arithmetic that aren't proved safe are checked as the program runs.
+Proved of the paper:
+- **Every copy is the print, dot for dot.** With their borders, the copies are inside the frame and
+  clear of each other, and no mark covers a print or its bleed. That the bleed, border and frame are
+  drawn at the right widths is only tested.
+- **The copies are evenly spaced across the paper, and centered,** each to within half a dot. That
+  this spacing matches the plastic's ribs, so that every copy shows the same pose, is only tested.
+  So is that the paper has as many copies as fit.
+- **The bleed's strips never drift.** Each column of the bleed belongs to the pose whose strip its
+  center is in, and has that pose's color from the print's nearest rib.
+- **Paper is refused exactly when** it's smaller than one print with its bleed, border and frame.
+
+Proved of the report and the calibration sheet:
+- **The report has no warning exactly when** its rows show the left eye every pose, in order, at
+  rising tilts. Heavy ghosts alone draw no warning, so read the table too. Working out the rows is
+  only tested.
+- **A calibration band doesn't drift.** Each column's share of white is exactly what a perfect band
+  would have there. Drawing that as a gray, in the right place and beside the right label, is only
+  tested.
+- **The step that a warning advises draws no warning,** and any smaller step draws the same advice.
+  With no warning, the step is large enough for neighboring bands to slip a column apart across the
+  card. That doesn't prove that the evenest band is the right one. The limits of 2.3 and 100 columns,
+  and that the advised step is no larger than a column's slip takes, are only tested.
+
+Proved of your card file:
+- **Nothing is saved** until the card has been accepted, and the system has said that the output is
+  a different file from the card. That's asked once, before the save begins.
+- **No report or plan is printed** until the system has said that standard output isn't the card's
+  file. The card isn't even read until it has said the same of standard error. Keeping the help and
+  complaints about the command line out of a card is only tested.
 
 Only tested:
+- **What the messages and the report say,** such as the dpi or the paper that a refusal asks for, and
+  the poses that a warning names.
 - **Reading the card file,** and drawing its shapes. A rib's color is compared with the average of
   2,000 points. Long and repetitive cards are read within limits on time and memory.
 - **The saved print.** Every dot is compared with a model, on cards up to 2 m wide with a mark under
@@ -165,7 +176,8 @@ Only tested:
   are compared, rib by rib, with the saved sheets under a second, slow tracer. A small view of fine
   lines is compared with a large one. The report's tilts are tried on many lenses, with up to 24 poses.
 - **That the evenest band has the plastic's spacing,** in both units, at the default step, through a
-  sweep of tilts, and from 2.3 to 30 columns to a rib. NOTES.md says where it's less exact.
+  sweep of tilts, and from 2.3 to 30 columns to a rib. With a finer step, it can be a band or more
+  off with no warning, as REVIEWS.md shows.
 - **That no command changes the card through a redirection,** of either stream, under five names.
 - **That a failed run leaves no half picture,** under the output's name with a kill, a power loss
   or a failing disk, and under any name with Ctrl-C.
