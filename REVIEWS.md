@@ -56,3 +56,68 @@ These are as README.md or NOTES.md says, or aren't ruled out, but could hurt a u
   to that name did remove it.
 - **With a thick lens, `rays` doesn't show where steep rays land.** At 40 lpi with `radius 0.75
   thickness 2.08`, 14 of the 32 rays leave the picture at `--tilt 40`, and all of them do at 60.
+
+## 2027-01-08, at ab2c0ff
+A second look, where the review above didn't go. It found one new bug, in the print.
+
+### What was tried
+- Shapes that meet edge to edge, stacked or turned, at 300 to 2400 dpi.
+- 2,325 random cards at the ends of the limits on lenses, viewers, sizes and coordinates, through all
+  six commands. None panicked, hung or wrote a malformed picture. Their colors weren't checked.
+- The default calibration step on 27 sheets, with lenses up to 4 mm thick and cards up to 600 mm wide,
+  read by the tests' `evenest_label`. Three were one band off, each within rule 6's exception.
+- A radius of exactly half a rib, at 14 spacings. Odd tilts and papers, other encodings, and control
+  characters in names. Closed streams, pipes, dangling links, and long or non-UTF-8 file names.
+- Other large jobs. Outlines with 4.8 million points print in 16 s. A 710x510 card with 24 poses at
+  2400 dpi reports in 12 s, and previews its 3 billion dots in 100 s.
+
+### Bug: a white line can cross the whole print where two shapes meet
+    size 152.4 101.6
+    ribs 40 lpi
+    lens radius 0.42 thickness 1.07 index 1.56
+    printer 300 dpi
+    pose a
+      rect #000000 0 0     152.4 6.35
+      rect #000000 0 6.35  152.4 3.175
+      rect #000000 0 9.525 152.4 92.075
+
+    tmp/main print a.card -o p.ppm
+
+**The right answer** is an all-black print. Each rectangle begins exactly where the last one ends, so
+they cover this 6 by 4 inch card, and NOTES.md has paper show only where nothing is drawn. Its rule on
+level lines that are thinner than a dot doesn't apply, since the thinnest shape is 37.5 dots high.
+With the first two written as one rectangle, the print is all black.
+
+**The program** makes row 112, counted from 0, pure white for all 1,800 dots. It exits with 0, and
+gives no warning. Filling the card with 32 such stripes, each an eighth of an inch, gives four white
+rows: 112, 637, 712 and 862.
+
+Whole numbers do it too, as when half a design is turned to make the other half:
+
+    size 100 70
+    ribs 40 lpi
+    lens radius 0.42 thickness 1.07 index 1.56
+    printer 300 dpi
+    layer half
+      rect #000000 0 0 100 35
+    pose a
+      use half
+      use half at 100 70 turn 180
+
+Row 413 is white from edge to edge. The middle row is also white at 360, 720, 1440 and 2400 dpi, but
+not at 600 or 1200. Of 66 other sizes and printers with this design, 6 had the line.
+
+For both cards, `impose` puts the line on the paper, and the preview shows it plainly.
+
+### For the owner to decide
+These are as README.md or NOTES.md says, or aren't ruled out, but could hurt a user.
+- **On a wide card, the default calibration sheet can miss the plastic altogether.** For a 300 mm card
+  at 40 lpi and 720 dpi, its bands run only from 39.95 to 40.05. Through README.md's example of 40.15,
+  no band matches, and the least uneven is `40.03`, so it isn't even the one at the end. There's no
+  warning, and README.md doesn't say what to do if every band has bars.
+- **`-o` replaces a card that the command didn't open by name.** `print a.card -o b.card` loses
+  b.card, and `cat a.card | tmp/main print /dev/stdin -o a.card` loses a.card. Both exit with 0.
+- **A log that quotes a card is taken for one.** In `(cat a.card; tmp/main print a.card) > log 2>&1`,
+  the missing `-o` exits with 2 and no message. `--help` is withheld in the same way.
+- **A hold that's pasted with no-break spaces is lost in silence.** With U+00A0 on both sides of
+  `hold`, `pose b hold 2` is a pose named `b hold 2`, with a hold of 1.
