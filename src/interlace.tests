@@ -68,3 +68,43 @@ test "every column shows one pose, at any spacing" (wobble: Wobble) {
   runs.dedup()
   expect runs == "bgr".repeat(card.ribs).bytes
 }
+
+fn card_for(size: Str, dpi: Int, drawing: Str) -> Card {
+  Card.read("""
+    size {size}
+    ribs 40 lpi
+    lens radius 0.42 thickness 1.07 index 1.56
+    printer {dpi} dpi
+    {drawing}
+    """)
+}
+
+// Returns the rows of a card's print that aren't all of one gray.
+fn rows_unlike(level: u8, card: Card) -> List<Int> {
+  print = Print(card)
+  gray = Pixel { red: level, green: level, blue: level }
+  List.filled_by(print.height(), y => y).filter(y => print.row(y).any(dot => dot != gray))
+}
+
+// The center of row 112 is 9.525 mm down.
+test "stacked rectangles leave no white row" {
+  (width, height, rest) = each((152.4, 101.6, 92.075), (0.635, 12.7, 3.175))
+  drawing = """
+    pose a
+      rect #414141 0 0     {width} 6.35
+      rect #414141 0 6.35  {width} 3.175
+      rect #414141 0 9.525 {width} {rest}
+    """
+  expect rows_unlike(0x41, card_for("{width} {height}", 300, drawing)) == []
+}
+
+test "a half and its turned copy leave no white row" {
+  drawing = "layer half\nrect #000000 0 0 100 35\npose a\nuse half\nuse half at 100 70 turn 180"
+  expect rows_unlike(0, card_for("100 70", each(300, 360, 720), drawing)) == []
+}
+
+// One coat leaves a fifth of the light, which sRGB writes as 124.
+test "a see-through half and its turned copy paint their middle row once" {
+  drawing = "layer half\nrect #000000cc -1 0 3 3\npose a\nuse half\nuse half at 0.635 6 turn 180"
+  expect rows_unlike(124, card_for("0.635 6", 120, drawing)) == []
+}
