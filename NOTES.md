@@ -16,6 +16,7 @@ None.
 10. However many are side by side, each copy sits under the plastic as a single card does, within half a dot.
 11. In the bleed too, every column belongs to exactly one pose, and strips never drift from their own copy's edge.
 12. Only the holds' proportions matter. If they're all equal, every answer is as it is without them.
+13. Shapes that meet edge to edge print as one shape would, with no gap and no doubled paint, also when they're moved, turned, scaled or mirrored.
 
 ## Other rules
 - The true spacing, for the `ribs` line, is what the calibration sheet reads from the viewer's seat. From arm's length, that's about 0.15% wider than a microscope would measure. The print repeats at exactly that spacing, and the simulation narrows the plastic until the two are in step at the card's edges, seen from straight ahead.
@@ -24,6 +25,7 @@ None.
 - If the holds aren't all equal, that refusal gives the narrowest strip's share of a rib, in lowest terms. It names the least dpi that would do, even if that's over the limit for a printer.
 - The calibration sheet and the paper's frame may have gray columns, where an edge runs through one. Such a column has its white share of white's light. Rules 2 and 11 are only about the print and its bleed.
 - Level edges stay crisp. A row of dots shows the drawing along the row's center, so a level line that's thinner than a dot is either a whole dot thick or lost.
+- If a row's center is on a level edge, to within a ten-millionth of a millimeter, the row shows what's just below that edge.
 - A warning is one line on standard error that begins `ribbed: warning: `. It comes only when the command succeeds, and changes no picture, table or exit code.
 - A lens that can't show the poses isn't refused. `report`, and no other command, warns `the lens doesn't show these poses in turn: p6, p7, p8`. It names, once each and in the card's order, every pose whose own row shows the left eye something else, or has a tilt that's no greater than the row above's.
 - A calibration sheet that's too fine to read is still written. Unless it has just one band, `calibrate` warns of the first of these that applies, with or without `--through`. Exactly at a limit there's no warning. The card's columns are its whole ribs times its columns to a rib, rounded down.

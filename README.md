@@ -115,6 +115,7 @@ A longer hold narrows the other strips. If one would be under a column wide, the
 you're told what dpi it takes. A layer can't have a hold, and `use` takes only a pose's shapes.
 
 Level edges are printed crisp, so a level line that's thinner than a printer's dot can be lost.
+Shapes that meet edge to edge print as one shape would.
 
 ## What's proved, and what's tested
 The proofs hold for every card. They begin once the card file's lines have been read, and end at the
@@ -167,6 +168,8 @@ Only tested:
   the poses that a warning names.
 - **Reading the card file,** and drawing its shapes. A rib's color is compared with the average of
   2,000 points. Long and repetitive cards are read within limits on time and memory.
+- **That shapes which meet leave no gap and no doubled paint.** Rectangles, polygons and lines are
+  turned, scaled, mirrored and moved until they meet on a row's center, or just beside it.
 - **The saved print.** Every dot is compared with a model, on cards up to 2 m wide with a mark under
   one rib of each pose, with and without holds. The far edge is also checked at 10,000 dpi.
 - **The saved paper, with its crop marks and frame.** On small paper, every dot is compared with a

@@ -4,11 +4,12 @@ import ./card { Card }
 import ./color { Pixel }
 import ./raster { Raster }
 import ./scanline
+import ./seams { Seams }
 import ./shapes { Shape }
 import ./spacing
 import ./strips { Owner, is_within_half }
 
-pub type Print { pub readonly card: read Card, pub readonly owners: List<Owner> }
+pub type Print { pub readonly card: read Card, pub readonly owners: List<Owner>, seams: Seams }
   // Each column is in its owner's ideal strip, under one of the card's ribs.
   claim every column in 0..@owners.size {
     @owners[column].rib < @card.ribs
@@ -27,7 +28,8 @@ pub type Print { pub readonly card: read Card, pub readonly owners: List<Owner> 
 pub fn Print.new(card: Card) -> Print {
   claim identical(result.card, card)
 
-  Print { card, owners: card.strips.assign(card.ribs) }
+  seams = Seams(card.poses.map(pose => pose.shapes[..]))
+  Print { card, owners: card.strips.assign(card.ribs), seams }
 }
 
 pub Print is Raster {
@@ -48,9 +50,10 @@ pub Print is Raster {
   }
 }
 
-// Returns how many millimeters down the drawing a row's center is.
+// Returns how many millimeters down the drawing a row's center is. One that's on a level edge is
+// taken to be just below it.
 fn Print.down(self, y: Int) -> F64 {
-  (F64(y) + 0.5) / F64(@height()) * spacing.to_float(@card.height)
+  @seams.clear_of((F64(y) + 0.5) / F64(@height()) * spacing.to_float(@card.height))
 }
 
 // Lays out one row of the print, given the color that each pose has under each rib.

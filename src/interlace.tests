@@ -109,6 +109,17 @@ test "a see-through half and its turned copy paint their middle row once" {
   expect rows_unlike(124, card_for("0.635 6", 120, drawing)) == []
 }
 
+test "long shapes that are turned by many laps leave no white row" {
+  drawing = """
+    layer half
+      rect #000000 -500000 -9 1000000 9
+    pose a
+      use half at 1 0.05 turn 360000 scale 3
+      use half at 1 0.05 turn 999900 scale 7
+    """
+  expect rows_unlike(0, card_for("2 0.1", 40, drawing)) == []
+}
+
 type Thousandths = Int where -999_999 <= it <= 999_999
 type Tenths = Int where 1 <= it <= 99
 type Degrees = Int where -360 <= it <= 360

@@ -47,9 +47,25 @@ pub fn Shape.placed(self, placement: Placement) -> Shape {
 }
 
 fn Placement.move(self, point: Point) -> Point {
-  angle = @degrees.to_radians()
+  // Whole laps would only add rounding, enough to slant a long level edge.
+  angle = (@degrees % 360).to_radians()
   facing = if @is_mirrored { vec2(-point.x, point.y) } else { point }
   @at + facing.scale(@scale).rotate(vec2(angle.cos(), angle.sin()))
+}
+
+// Returns how far down the edges are that rise or fall by no more than `slack`. For a stroke, the
+// top and bottom of a round end may be among them.
+pub fn Shape.level_edges(self, slack: F64) -> List<F64> {
+  var heights = List<F64>(), from = @points[@points.size - 1]
+  for to in @points {
+    if (to.y - from.y).abs() <= slack and heights.last() != to.y { heights.push(to.y) }
+    from = to
+  }
+
+  match @outline {
+    :stroke(radius) => heights.flat_map(y => [y - radius, y + radius])
+    :polygon => heights
+  }
 }
 
 // A stretch of a level line, from left to right.
