@@ -492,6 +492,15 @@ test "the card file isn't overwritten" (saver: Saver) with scenarios {
   })
 }
 
+const other_card_is_kept = rejection("the output would overwrite a card file")
+
+test "another card isn't overwritten" with scenarios {
+  with_cards(() => {
+    expect run_command("print card -o coarse") == other_card_is_kept
+    expect read_file("coarse") == traffic_light.replace("600 dpi", "100 dpi")
+  })
+}
+
 test "a picture that can't be saved is reported" with scenarios {
   with_cards(() => {
     expect run_command("print card -o lost/out")

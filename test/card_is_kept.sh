@@ -78,4 +78,13 @@ cat card | "$PROGRAM" report /dev/stdin | grep -q Ghosts || complain 'no report'
 line='a terminal'
 script -qec '"$PROGRAM" report /dev/stdin' /dev/null < card | grep -q Ghosts || complain 'no report'
 
+# A card that's piped in has no name for the command to know it by.
+expect_kept 2 'print /dev/stdin -o card < card'
+[ "$(cat err)" = 'ribbed: the output would overwrite the card file' ] || complain "$(cat err)"
+line='a card that was piped in'
+code=0
+cat card | "$PROGRAM" print /dev/stdin -o card 2> err || code=$?
+cmp -s card original || complain 'the card was changed'
+[ "$code $(cat err)" = '2 ribbed: the output would overwrite a card file' ] || complain "$(cat err)"
+
 [ "$failures" = 0 ] || { echo "$failures failures"; exit 1; }
