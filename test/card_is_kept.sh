@@ -87,4 +87,32 @@ cat card | "$PROGRAM" print /dev/stdin -o card 2> err || code=$?
 cmp -s card original || complain 'the card was changed'
 [ "$code $(cat err)" = '2 ribbed: the output would overwrite a card file' ] || complain "$(cat err)"
 
+# No command replaces another card, under any name, even if a stream leads there too.
+for saver in print 'preview --size 16' 'calibrate --bands 2 --step 1' \
+  'calibrate --bands 2 --step 1 --through 40' rays 'impose --paper 40x30'; do
+  for name in card hard soft "'$PWD/card'" 'card >> card' 'hard 1<> card'; do
+    expect_kept 2 "$saver original -o $name"
+    [ "$(cat err)" = 'ribbed: the output would overwrite a card file' ] || complain "$(cat err)"
+  done
+done
+
+# A redirection is written wherever it leads, even to a log that quotes a card.
+"$PROGRAM" print original -o picture 2> err
+cat original picture > expected
+ln -s /dev/stdout stream
+ln -s log soft_log
+for line in '/dev/stdout >>' '/dev/fd/1 >>' 'stream >>' 'soft_log >>' '/dev/stderr 2>>'; do
+  cat original > log
+  sh -c "\"\$0\" print original -o $line log" "$PROGRAM" 2> err || complain "$(cat err)"
+  head -c "$(wc -c < expected)" log | cmp -s - expected || complain 'the picture was not added'
+done
+
+# A named pipe and a device aren't read to see what they hold.
+line='a named pipe'
+mkfifo pipe
+timeout 20 cat pipe > piped &
+timeout 20 "$PROGRAM" print original -o pipe 2> err || complain "$(cat err)"
+wait $! && cmp -s piped picture || complain 'no picture'
+expect_kept 0 'print card -o /dev/null'
+
 [ "$failures" = 0 ] || { echo "$failures failures"; exit 1; }
