@@ -17,6 +17,7 @@ None.
 11. In the bleed too, every column belongs to exactly one pose, and strips never drift from their own copy's edge.
 12. Only the holds' proportions matter. If they're all equal, every answer is as it is without them.
 13. Shapes that meet edge to edge print as one shape would, with no gap and no doubled paint, also when they're moved, turned, scaled or mirrored.
+14. `-o` never replaces a card, and still replaces my earlier pictures.
 
 ## Other rules
 - The true spacing, for the `ribs` line, is what the calibration sheet reads from the viewer's seat. From arm's length, that's about 0.15% wider than a microscope would measure. The print repeats at exactly that spacing, and the simulation narrows the plastic until the two are in step at the card's edges, seen from straight ahead.
@@ -42,6 +43,8 @@ None.
 - Ghosts are the share of an eye's rays, over the whole card, that miss the pose it sees most of.
 - Ctrl-C, SIGTERM and SIGHUP give a save 5 seconds to remove its unfinished file. If it can't, as after SIGKILL or a power loss, a hidden `.NAME.….saving~` stays beside the output until that name is saved again.
 - If standard error leads to the card file, as after `2>> a.card` or `>> a.card 2>&1`, a command does nothing and exits with 2 in silence, since any message would spoil the card.
+- A `ribs` line is one whose first word is `ribs`, whatever follows. A file that can't be opened for reading isn't taken for a card.
+- `-o` looks for a card in its output last, so a mistake or a refusal is reported first. It doesn't look in a standard stream: `/dev/stdout`, `/dev/stderr`, `/dev/fd/1` or `2`, `/proc/self/fd/1` or `2`, or a link straight to one of those.
 - The help, or a complaint about the command line, isn't added to any file that has a `ribs` line. The exit code is then 2.
 - A card that's read from a pipe or a terminal gets its report, even on that same terminal.
 - Every command refuses a card that the printer can't do, even one that wouldn't print its poses.

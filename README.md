@@ -29,6 +29,11 @@ A command won't write to its card file, under any name: `report a.card >> a.card
 leaves the card alone. **But with `> a.card`, the shell empties the card first,** before `ribbed`
 starts, and nothing can bring it back.
 
+Nor does `-o` replace any other card. If a stored file has a `ribs` line, and doesn't begin with `P6`
+or `<svg` as a picture does, the command exits with 2 and leaves it alone. Other files, pipes and
+devices are written. **So are redirections:** `print a.card -o /dev/stdout >> b.card` spoils b.card,
+and so does `report a.card > b.card`.
+
 A warning is a line on standard error that begins `ribbed: warning: `, and changes nothing else. Run
 `report` before you print: it warns if the lens doesn't show the left eye each pose in turn, and
 names those poses.
@@ -158,7 +163,9 @@ Proved of the report and the calibration sheet:
 
 Proved of your card file:
 - **Nothing is saved** until the card has been accepted, and the system has said that the output is
-  a different file from the card. That's asked once, before the save begins.
+  a different file from the card. Unless it's a standard stream, it has also been searched for another
+  card, and none was found. Each is asked once, before the save begins. That the search finds every
+  card, and that only streams skip it, is only tested.
 - **No report or plan is printed** until the system has said that standard output isn't the card's
   file. The card isn't even read until it has said the same of standard error. Keeping the help and
   complaints about the command line out of a card is only tested.
@@ -182,6 +189,8 @@ Only tested:
   sweep of tilts, and from 2.3 to 30 columns to a rib. With a finer step, it can be a band or more
   off with no warning, as REVIEWS.md shows.
 - **That no command changes the card through a redirection,** of either stream, under five names.
+- **That `-o` keeps a file with a `ribs` line,** and replaces pictures and other files, in every
+  command that saves.
 - **That a failed run leaves no half picture,** under the output's name with a kill, a power loss
   or a failing disk, and under any name with Ctrl-C.
 

@@ -1,5 +1,6 @@
 // The command line. Only this module touches files.
 import cli
+import file_details
 import io
 import sockets
 import system
@@ -17,15 +18,17 @@ import ./report { report, tilts_for_poses }
 import ./rig { Rig }
 import ./spacing { Amount }
 import ./viewer { Tilt }
-import ./words { Mistake }
+import ./words { Mistake, Words }
 
 // Files are only read and written by the calls that the next claims name.
 claim never uses files except [
   io.read_text,
   io.is_same_file,
   io.stat,
+  file_details.metadata,
+  file_details.link_target,
   io.reader,
-  io.Reader.each_line,
+  io.Reader.fill,
   io.save_or_print,
 ]
 
@@ -39,6 +42,13 @@ claim before io.save_or_print(out, _) {
   every io.read_text(card_path, _) returned _ {
     out is some(out_path) and io.is_same_file(card_path, out_path) returned false
   }
+}
+
+// Nor until the output has been found to be no other card, or to be a standard stream.
+claim before io.save_or_print(out, _) {
+  out is some(out_path)
+    and (is_card_file(out_path) returned false
+      or any is_standard_stream(named) returned true { identical(named.path(), out_path) })
 }
 
 // Nothing is printed until standard output has been found not to lead to the card that was read.
@@ -221,11 +231,34 @@ fn save_sheet<R: Raster>(sheet: R, card: Card, card_file: cli.File, out: cli.Fil
 fn save(card_file: cli.File, out: cli.File, fill: fn(fn([u8]) fails io.Error) fails io.Error) {
   {
     if io.is_same_file(card_file.path(), out.path()) { fail reject(overwrite_message) }
+    if not is_standard_stream(out) and is_card_file(out.path()) {
+      fail reject("the output would overwrite a card file")
+    }
 
     save_until_signal(out.path(), fill)
   } catch io.Error(e) {
     fail Failure { exit_code: not_written, message: "{e}" }
   }
+}
+
+// A picture's dots can spell anything, so a picture is known by how it begins.
+fn is_card_file(path: Path) -> Bool {
+  var file = open_stored(path) else return false
+  _ = file.fill("<svg".size)
+  is_picture = file.buffered().starts_with("P6") or file.buffered().starts_with("<svg")
+  not is_picture and has_ribs_line(edit file)
+}
+
+const stream_names: List<Text> = [
+  "/dev/stdout", "/dev/stderr", "/dev/fd/1", "/dev/fd/2", "/proc/self/fd/1", "/proc/self/fd/2",
+]
+
+// A save to a standard stream adds to whatever the shell opened, and replaces nothing. This goes by
+// the name, since `-o b.card >> b.card` leads to the same file and does replace it.
+fn is_standard_stream(out: cli.File) -> Bool {
+  if stream_names.has(out.text()) { return true }
+  file_details.metadata(out.path(), follow: false)?.kind == :link
+    and stream_names.has(file_details.link_target(out.path()).utf8_lossy())
 }
 
 // Ctrl-C cancels the save, which removes the hidden file that it was writing, and only then ends
@@ -278,18 +311,44 @@ fn explain_usage(stop: cli.Error) -> u8 {
 // Until the command line is understood, the limits let none of its files be looked at. So a card is
 // known by its `ribs` line.
 fn holds_a_card(stream: Path) -> Bool {
-  var has_ribs = false
   {
-    if io.stat(stream)?.kind != :file { return false }
-    io.reader(stream).each_line(line => {
-      if line.words().first() == "ribs".bytes { has_ribs = true }
-    })
+    var file = open_stored(stream) else return false
+    has_ribs_line(edit file)
   } catch e {
-    // A log may be closed to reading, but a card isn't.
-    if e.reason is not :denied { fail reject("{e}") }
+    fail reject("{e}")
+  }
+}
+
+// Opens a file that could be a card. A log may be closed to reading, but a card isn't.
+fn open_stored(path: Path) -> io.Reader? {
+  {
+    if io.stat(path)?.kind != :file { return none }
+    io.reader(path)
+  } catch io.Error { reason: :denied, .. } {
+    return none
+  }
+}
+
+// Enough bytes to tell whether a line's first word is `ribs`.
+const first_word_size = 8
+
+// The file may be huge, with no line breaks, so this only holds on to the start of each line.
+fn has_ribs_line(edit file: io.Reader) -> Bool {
+  while file.fill(3) > 0 and file.buffered().starts_with("\u{feff}") { file.skip(3) }
+  while file.fill(first_word_size) > 0 {
+    start = file.buffered().first_items(first_word_size)
+    if start[0].is_space() {
+      file.skip(1)
+    } else if start.starts_with("ribs") and Words(start.utf8_lossy(), 1).eat("ribs") {
+      return true
+    } else {
+      while file.fill(1) > 0 and file.buffered()[0] != '\n' {
+        file.skip(file.buffered().find_or_end('\n'))
+      }
+    }
   }
 
-  has_ribs
+  false
 }
 
 fn run_command_line() -> u8 {

@@ -90,7 +90,7 @@ cmp -s card original || complain 'the card was changed'
 # No command replaces another card, under any name, even if a stream leads there too.
 for saver in print 'preview --size 16' 'calibrate --bands 2 --step 1' \
   'calibrate --bands 2 --step 1 --through 40' rays 'impose --paper 40x30'; do
-  for name in card hard soft "'$PWD/card'" 'card >> card' 'hard 1<> card'; do
+  for name in card hard soft "'$PWD/card'" 'card >> card' 'hard 1<> card' 'soft 1< card'; do
     expect_kept 2 "$saver original -o $name"
     [ "$(cat err)" = 'ribbed: the output would overwrite a card file' ] || complain "$(cat err)"
   done
@@ -100,8 +100,7 @@ done
 "$PROGRAM" print original -o picture 2> err
 cat original picture > expected
 ln -s /dev/stdout stream
-ln -s log soft_log
-for line in '/dev/stdout >>' '/dev/fd/1 >>' 'stream >>' 'soft_log >>' '/dev/stderr 2>>'; do
+for line in '/dev/stdout >>' '/dev/fd/1 >>' 'stream >>' '/proc/self/fd/1 >>' '/dev/stderr 2>>'; do
   cat original > log
   sh -c "\"\$0\" print original -o $line log" "$PROGRAM" 2> err || complain "$(cat err)"
   head -c "$(wc -c < expected)" log | cmp -s - expected || complain 'the picture was not added'

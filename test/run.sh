@@ -135,6 +135,13 @@ expect_exit 2 sh -c '"$0" report card >> card' "$PROGRAM"
 expect_text err 'the output would overwrite the card file'
 cmp card original
 
+# A card is found after a gigabyte with no line break.
+truncate -s 1G padded
+{ echo; cat card; } >> padded
+expect_exit 2 "$PROGRAM" rays card -o padded
+expect_text err 'the output would overwrite a card file'
+rm padded
+
 # A warning that names scores of poses is one whole line, and a report that's lost has none.
 sed 's/^size .*/size 3 3/; s/1200 dpi/10000 dpi/; s/thickness [0-9.]*/thickness 0.7/; /^color/,$d' card > blurred
 seq -f 'pose the_acrobat_in_midair_%g' 240 >> blurred
