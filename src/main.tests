@@ -116,6 +116,15 @@ test "the report gives a pose that lingers one row, at the middle of its strip" 
   })
 }
 
+test "a hold that's pasted with no-break spaces is a hold" with scenarios {
+  plain = card_with(poses: 2, dpi: 600)
+  pasted = plain.replace("size ", "size\u{a0}") + "\u{a0}\u{3000}pose p3\u{a0}hold\u{202f}2\n"
+  card = each(plain + "pose p3\u{a0}hold\u{a0}2\n", pasted)
+  with_cards(() => {
+    expect answer_to(card, "report card") == answer_to(plain + "pose p3 hold 2\n", "report card")
+  })
+}
+
 test "the report finds the narrowest and widest strips among several" with scenarios {
   with_cards(() => {
     write_file(
