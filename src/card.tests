@@ -1,5 +1,5 @@
 import tasks
-import ./samples { traffic_light, with_holds }
+import ./samples { spaces, traffic_light, with_holds }
 
 fn problem_with(text: Str) -> Text {
   _ = Card.read(text) catch problem {
@@ -20,6 +20,18 @@ test "a card is read, as any editor saves it" {
   card = Card.read(each(traffic_light, "\u{feff}" + traffic_light.replace("\n", "\r\n\r\n")))
   expect card.ribs == 40 and card.dpi == 600 and card.height == 2.54
   expect card.poses.map(pose => pose.name) == ["red", "green", "blue"]
+}
+
+test "any white space separates words as a plain space does, and ends no line" {
+  space = "{each(spaces.char_list())}"
+  plain = with_holds(traffic_light, [1, 2, 3]) + " \n// a pose\n"
+  expect Card.read(plain.replace(" ", space)) == Card.read(plain)
+  expect Card.read(plain.replace("\n", " \n ").replace(" ", space + space)) == Card.read(plain)
+}
+
+test "other characters that don't show stay in a name" {
+  name = "a{each("\u{1f}", "\u{180e}", "\u{200b}", "\u{2060}", "\u{feff}")}b"
+  expect Card.read(traffic_light.replace("red", name)).poses[0].name == name
 }
 
 test "a job is refused one dot short of a column for each pose" {

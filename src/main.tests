@@ -10,7 +10,7 @@ import ./holds { Hold }
 import ./optics_model { expect_preview_of }
 import ./paper_model { PaperModel }
 import ./pictures { Picture }
-import ./samples { initials, traffic_light, with_holds }
+import ./samples { initials, spaces, traffic_light, with_holds }
 
 fn with_cards(scene: fn()) {
   coarse = traffic_light.replace("600 dpi", "100 dpi")
@@ -565,6 +565,17 @@ test "-o keeps any file with a ribs line, unless it's a picture, and replaces an
     } else {
       expect result.exit_code == 0 and saved != stored
     }
+  })
+}
+
+test "a card is known by its ribs line, whatever white space that has" with scenarios {
+  space = "{each(spaces.char_list())}"
+  indent = " ".repeat(each(0, 4088, 4095))
+  with_cards(() => {
+    write_file("out", "{indent}{space}ribs{space}40{space}lpi")
+    expect answer_to(tiny_card(), "print card -o out").0 == other_card_is_kept
+    write_file("out", "{indent}spare{space}ribs 40 lpi")
+    expect answer_to(tiny_card(), "print card -o out").0.exit_code == 0
   })
 }
 

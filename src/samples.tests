@@ -15,6 +15,10 @@ pub const traffic_light = """
     rect #0000ff 0 0 2000 2000
   """
 
+// Unicode's White_Space characters, apart from the line feed.
+pub const spaces = "\t\u{b}\u{c}\r \u{85}\u{a0}\u{1680}\u{2000}\u{2001}\u{2002}\u{2003}\u{2004}"
+  + "\u{2005}\u{2006}\u{2007}\u{2008}\u{2009}\u{200a}\u{2028}\u{2029}\u{202f}\u{205f}\u{3000}"
+
 // Gives a card's poses these holds, in order.
 pub fn with_holds(card: Str, holds: [Int]) -> Text {
   var text = "", pose = 0

@@ -114,4 +114,10 @@ timeout 20 "$PROGRAM" print original -o pipe 2> err || complain "$(cat err)"
 wait $! && cmp -s piped picture || complain 'no picture'
 expect_kept 0 'print card -o /dev/null'
 
+# The help and complaints stay out of a card that was pasted with no-break spaces.
+sed "s/^/ /; s/ /$(printf '\302\240')/g" original > pasted
+cat pasted > original
+expect_kept 2 '--help >> card'
+expect_kept 2 'print card 2>> card'
+
 [ "$failures" = 0 ] || { echo "$failures failures"; exit 1; }
