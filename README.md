@@ -83,7 +83,8 @@ what happens if you don't:
     tmp/main preview examples/acrobat.card -o tmp/wrong.ppm --through 40.3 --tilt 0
 
 ## The card file
-Lengths are in millimeters, from the card's top left corner. Indenting is optional.
+Lengths are in millimeters, from the card's top left corner. Indenting is optional. Any of Unicode's
+white space, such as a no-break space, separates words. Only LF or CR LF ends a line.
 
     size 100 70
     ribs 40.05 lpi                              // or a rib's width, as in 0.635 mm

@@ -329,7 +329,7 @@ fn open_stored(path: Path) -> io.Reader? {
   }
 }
 
-// Enough bytes to tell whether a line's first word is `ribs`.
+// Enough bytes to tell whether a line's first word is `ribs`: its four, and one more character.
 const first_word_size = 8
 
 // The file may be huge, with no line breaks, so this only holds on to the start of each line.
@@ -337,8 +337,8 @@ fn has_ribs_line(edit file: io.Reader) -> Bool {
   while file.fill(3) > 0 and file.buffered().starts_with("\u{feff}") { file.skip(3) }
   while file.fill(first_word_size) > 0 {
     start = file.buffered().first_items(first_word_size)
-    if start[0].is_space() {
-      file.skip(1)
+    if start.decode_char(0) is some((first, size)) and first.is_space() {
+      file.skip(size)
     } else if start.starts_with("ribs") and Words(start.utf8_lossy(), 1).eat("ribs") {
       return true
     } else {

@@ -1,4 +1,5 @@
 // Reads the words of one line of a card file, from left to right.
+import unicode
 
 // What's wrong with a card file. It has no line number if something is missing altogether.
 pub data Mistake { line_number: Int?, message: Text }
@@ -10,7 +11,7 @@ pub type Words { line_number: Int, all: List<Str>, at: Size = 0 }
 
 pub fn Words.new(line: Str, line_number: Int) -> Words {
   (before_comment, _) = line.cut_text("//")
-  Words { line_number, all: before_comment.words().list() }
+  Words { line_number, all: unicode.words(before_comment) }
 }
 
 pub fn Words.is_at_end(self) -> Bool { @at == @all.size }
