@@ -672,6 +672,15 @@ test "a sheet that's too fine to read is saved with a warning" with scenarios {
   })
 }
 
+test "a step that would read the wrong band on a fine printer draws a warning" with scenarios {
+  card = card_with(poses: 2, dpi: 2400).replace("100 5", "100 70") + "viewer distance 400 eyes 1"
+  with_cards(() => {
+    expect calibration_warnings(card, "--step 0.005 --through 40") == [
+      "ribbed: warning: the step is too fine to tell neighboring bands apart; use 0.020383 or more",
+    ]
+  })
+}
+
 test "a step that slips exactly one column draws no warning" with scenarios {
   with_cards(() => {
     expect calibration_warnings(card_with(poses: 2, dpi: 400, width: "25.4"), "--step 0.1") == []
