@@ -164,6 +164,30 @@ test "a card that's an inch wide can be measured" {
   expect_each_spacing_is_found(two_pose_card("25.4", each("40 lpi", "0.635 mm"), each(120, 600)))
 }
 
+type Readable = Int where 25 <= it <= 200
+type AnyPrinter = Int where 100 <= it <= 4800
+type Tenths = Int where -9 <= it <= 9
+
+// The card is at most half as wide as it's far away.
+test "the finest step with no warning finds the plastic's band, or one beside its spacing" (
+  width: Readable,
+  dpi: AnyPrinter,
+  is_lpi: Bool,
+  tenths_of_step: Tenths?,
+) {
+  set_time_limit(120s)
+  card = two_pose_card("{width}", if is_lpi { "40 lpi" } else { "0.635 mm" }, dpi)
+  some(:fine_step(step)) = warning_for(card, 5, 0.000001) else {
+    expect columns_across(card) < 100
+    return
+  }
+
+  truth = card.spacing.amount + Exact.units(step.units * (tenths_of_step else 0) / 10)
+  label = evenest_label(card, Calibration(card, 5, step), card.other_plastic(truth))
+  reading = Exact.read(label) else panic("a label is a number")
+  expect truth - step < reading < truth + step
+}
+
 type Resolution = Int where 130 <= it <= 2400
 
 test "the labels fit beside the narrowest card" (dpi: Resolution) {
