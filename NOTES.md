@@ -1,7 +1,7 @@
 # Notes
 
 ## Open questions about the spec
-None.
+- Rule 6 only lets a reading be a band off if the card is nearly as wide as it's far away. In the simulation, the finest step that draws no warning can also be one band off if the viewer is very near: a 100 mm card at 15 lpi from 200 mm, or a 25 mm card under a 2 mm lens from 130 mm. Should such a viewer get a warning, or should the rule allow it? For now there's no warning, and README.md says so.
 
 ## Rules that must always hold
 1. Strips never drift. However far across the sheet, each one's edges are within half a printer column of where the rib spacing and the holds put them.
@@ -32,7 +32,7 @@ None.
 - A calibration sheet that's too fine to read is still written. Unless it has just one band, `calibrate` warns of the first of these that applies, with or without `--through`. Exactly at a limit there's no warning. The card's columns are its whole ribs times its columns to a rib, rounded down.
   - A rib at the card's spacing has under 2.3 columns: `the printer is too coarse to tell neighboring bands apart`.
   - The card has under 100 columns: `the card is too narrow to tell neighboring bands apart`.
-  - The step times the card's columns is less than the card's spacing, both in the card's unit: `the step is too fine to tell neighboring bands apart; use 0.016986 or more`. The number is the least step of up to six decimal places that gives no such warning, without trailing zeros. With very many bands, that step can take the outer ones out of range, or below two columns to a rib, and then it takes fewer `--bands`.
+  - The step times the card's columns is less than the card's spacing, or the step times its whole ribs, counted as 100 if there are fewer, is less than 0.08 times that spacing. Step and spacing are in the card's unit: `the step is too fine to tell neighboring bands apart; use 0.020383 or more`. The number is the least step of up to six decimal places that gives no such warning, without trailing zeros. With very many bands, that step can take the outer ones out of range, or below two columns to a rib, and then it takes fewer `--bands`.
 - The ribs run down the card, so it tilts left and right, and the two eyes may see different poses.
 - A column whose center is exactly on the edge between two strips goes to the one on the right.
 - A strip's color is its pose's average across the whole rib, so detail narrower than a rib is blurred, however narrow it is.

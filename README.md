@@ -70,11 +70,17 @@ angles, and so may see different poses.
 Plastic is never quite what its label says. Print the calibration sheet with no scaling, and lay the
 plastic on it with the ribs upright. From your viewing distance, close one eye and tilt it. One band
 turns black all at once, while the others break into bars. Put that band's number on the `ribs` line.
-The true spacing is what the sheet reads from your seat. On a card that's nearly as wide as it's far
-away, the reading can be one band off.
+The true spacing is what the sheet reads from your seat.
+
+**With no warning, trust a reading to within one step.** If a band has the plastic's spacing, it's
+the evenest, and otherwise one of the two on either side is. At the default step, that's within
+0.05 lpi on a 100 mm card at 40 lpi and 600 dpi. On a card that's nearly as wide as it's far away, or
+from 200 mm or nearer, the reading can be one band further off.
 
 `calibrate` warns if neighboring bands would look alike: if a rib has under 2.3 columns, if the card
-has under 100, or if the `--step` is too fine, and then it names the least step that will do.
+has under 100, or if the `--step` is too fine, and then it names the least step that will do. A step
+has to slip by a column across the card, and by 0.08 of a rib across the card or 100 ribs, whichever
+is wider. So a finer printer soon stops helping, and a closer reading takes a wider card.
 
 `--through` shows either sheet under plastic of another spacing. These show what to look for, and
 what happens if you don't:
@@ -158,9 +164,10 @@ Proved of the report and the calibration sheet:
   would have there. Drawing that as a gray, in the right place and beside the right label, is only
   tested.
 - **The step that a warning advises draws no warning,** and any smaller step draws the same advice.
-  With no warning, the step is large enough for neighboring bands to slip a column apart across the
-  card. That doesn't prove that the evenest band is the right one. The limits of 2.3 and 100 columns,
-  and that the advised step is no larger than a column's slip takes, are only tested.
+  With no warning, neighboring bands slip apart by a column and by 0.08 of a rib, as above, and a
+  step that meets both limits is never called too fine. That doesn't prove that the evenest band is
+  the right one. The limits of 2.3 and 100 columns, and that the default step isn't too fine, are
+  only tested.
 
 Proved of your card file:
 - **Nothing is saved** until the card has been accepted, and the system has said that the output is
@@ -187,8 +194,8 @@ Only tested:
   are compared, rib by rib, with the saved sheets under a second, slow tracer. A small view of fine
   lines is compared with a large one. The report's tilts are tried on many lenses, with up to 24 poses.
 - **That the evenest band has the plastic's spacing,** in both units, at the default step, through a
-  sweep of tilts, and from 2.3 to 30 columns to a rib. With a finer step, it can be a band or more
-  off with no warning, as REVIEWS.md shows.
+  sweep of tilts, and from 2.3 to 30 columns to a rib. At the finest step with no warning, it's
+  less than a step from the plastic's spacing, on cards of 25 to 200 mm that are seen from 400.
 - **That no command changes the card through a redirection,** of either stream, under five names.
 - **That `-o` keeps a file with a `ribs` line,** and replaces pictures and other files, in every
   command that saves.

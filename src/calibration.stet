@@ -45,13 +45,16 @@ const round_steps: List<Int> = List.filled_by(27, at => [1, 2, 5][at % 3] * 10.p
 pub fn default_step(card: Card) -> Amount {
   amount = card.spacing.amount.units
   columns = columns_across(card)
-  wanted = round_steps.last_where(step => step * 5 * max(card.ribs, 100) <= amount) else 1
+  wanted = round_steps.last_where(step => step * 5 * counted_ribs(card) <= amount) else 1
   finest = round_steps.first_where(step => step * max(columns, least_columns) >= amount) else {
     panic("the steps go past a hundredth of any spacing")
   }
 
   Exact.units(max(wanted, finest))
 }
+
+// A step's slip is measured across this many ribs, so that a narrow card's bands stay close.
+fn counted_ribs(card: Card) -> Int { max(card.ribs, 100) }
 
 // Returns how many whole columns are under the card's whole ribs.
 fn columns_across(card: Card) -> Int {
@@ -79,8 +82,11 @@ pub fn warning_for(card: Card, count: BandCount, step: Amount) -> Warning? {
   columns = columns_across(card)
   if columns < least_columns { return :narrow_card }
 
-  // A step has to slip by a column across the card.
-  least = Exact.units(card.spacing.amount.units.ceil_div(columns))
+  // A step has to slip by a column across the card. However fine the printer, it also has to slip
+  // by 0.08 of a rib, since the optics alone shift the reading by a few hundredths of one.
+  amount = card.spacing.amount.units
+  least =
+    Exact.units(max(amount.ceil_div(columns), (8 * amount).ceil_div(100 * counted_ribs(card))))
   if step < least { :fine_step(least) } else { none }
 }
 
@@ -92,15 +98,27 @@ pub proof fn advice_is_least(card: Card, count: BandCount, step: Amount, other: 
   }
 }
 
-// With no warning, a step slips by at least a column across the card.
+// With no warning, a step slips by at least a column across the card, and by 0.08 of a rib across
+// the card or 100 ribs.
 pub proof fn unwarned_bands_differ(card: Card, count: BandCount, step: Amount) {
   require count > 1, warning_for(card, count, step) is none
 
   spec pitch = card.spacing.pitch(card.dpi)
   claim step.units * card.ribs * pitch.columns >= card.spacing.amount.units * pitch.ribs
+  claim 100 * step.units * max(card.ribs, 100) >= 8 * card.spacing.amount.units
 
   spec columns = columns_across(card)
   prove columns * pitch.ribs <= card.ribs * pitch.columns
+}
+
+// A step that meets both of those limits, counting whole columns, is never too fine.
+pub proof fn only_fine_steps_are_warned_of(card: Card, count: BandCount, step: Amount) {
+  spec pitch = card.spacing.pitch(card.dpi)
+
+  require step.units * (card.ribs * pitch.columns / pitch.ribs) >= card.spacing.amount.units
+  require 100 * step.units * max(card.ribs, 100) >= 8 * card.spacing.amount.units
+
+  claim warning_for(card, count, step) is not some(:fine_step(_))
 }
 
 // The middle band has the card's own spacing.

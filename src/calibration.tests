@@ -231,23 +231,37 @@ test "exactly at a limit there's no warning" {
   expect warning_for(two_pose_card("25.5", "40 lpi", 100), 2, 0.4) is none
   expect warning_for(two_pose_card("25.5", "40.000001 lpi", 100), 2, 0.5) == :narrow_card
   expect warning_for(two_pose_card("25.5", "40 lpi", 100), 2, 0.399999) == :fine_step(0.4)
+
+  // A step has to slip 0.08 of a rib across these 200 ribs, and these 40 count as 100.
+  for (width, least) in [("127", Exact.units(16_000)), ("25.4", Exact.units(32_000))] {
+    card = two_pose_card(width, "40 lpi", 2400)
+    expect warning_for(card, 2, least) is none
+    expect warning_for(card, 2, least - 0.000001) == :fine_step(least)
+  }
 }
 
 test "only the first warning that applies is given, and none for one band" {
   (width, dpi, warning) = each(
     ("4", 90, Warning.coarse_printer),
     ("4", 600, Warning.narrow_card),
-    ("100", 600, Warning.fine_step(0.016986)),
+    ("100", 600, Warning.fine_step(0.020383)),
   )
   card = two_pose_card(width, "40 lpi", dpi)
   expect warning_for(card, 2, 0.000001) == warning
   expect warning_for(card, 1, 0.000001) is none
 }
 
+// The default step is nearest to the limit just before it goes up from 2 to 5.
+test "the default step isn't too fine where it's the finest for its card" {
+  card = two_pose_card(each("101.6", "102.235"), "40 lpi", 10_000)
+  expect default_step(card) == if card.ribs == 160 { 0.05 } else { 0.02 }
+  expect warning_for(card, 11, default_step(card)) is none
+}
+
 type Millimeters = Int where 1 <= it <= 400
 type Millionths = Int where 0 <= it <= 99_999
 
-test "the advised step is the least that slips a column, and the default is never too fine" (
+test "the advised step is the least that meets both limits, and the default is never too fine" (
   width: Millimeters,
   dpi: Resolution,
   extra: Millionths,
@@ -267,7 +281,11 @@ test "the advised step is the least that slips a column, and the default is neve
 
   advice = (warning else panic("a millionth is too fine")).explanation()
   least = advice.words().filter_map(word => Exact.read(word))[0]
-  expect (least.units - 1) * columns < units <= least.units * columns
+  is_enough = [least.units - 1, least.units].map(step => {
+    step * columns >= units and step * max(card.ribs, 100) * 100 >= 8 * units
+  })
+
+  expect is_enough == [false, true]
   expect warning_for(card, 3, least) is none
   expect warning_for(card, 3, least - 0.000001) == warning
   expect warning_for(card, 3, default_step(card)) is none

@@ -664,7 +664,12 @@ test "a sheet that's too fine to read is saved with a warning" with scenarios {
       "",
       "the card is too narrow to tell neighboring bands apart",
     ),
-    (card_with(poses: 2, dpi: 600), "--step 0.016985", "{too_fine}; use 0.016986 or more"),
+    (card_with(poses: 2, dpi: 600), "--step 0.016985", "{too_fine}; use 0.020383 or more"),
+    (
+      card_with(poses: 2, dpi: 1200, width: "200"),
+      "--step 0.010191",
+      "{too_fine}; use 0.010192 or more",
+    ),
     (in_mm, "--step 0.001 --through 0.635", "{too_fine}; use 0.00127 or more"),
   )
   with_cards(() => {
