@@ -692,6 +692,17 @@ test "a step that slips exactly one column draws no warning" with scenarios {
   })
 }
 
+test "a wide card's sheet says what to try if every band has bars" with scenarios {
+  (dpi, coarse_step) = each((720, "0.05"), (300, "0.1"))
+  with_cards(() => {
+    write_file("card", card_with(poses: 2, dpi).replace("100 5", "300 200"))
+    result = run_command("calibrate card -o s.ppm")
+    expect result.exit_code == 0 and result.stderr.starts_with("s.ppm: print its")
+    expect result.stderr.lines()[1..].join("\n")
+      == "s.ppm: if every band has bars, try --step {coarse_step} first"
+  })
+}
+
 test "a sheet that isn't saved draws no warning" with scenarios {
   with_cards(() => {
     expect run_command("calibrate card -o lost/out --step 0.000001")
