@@ -703,9 +703,53 @@ test "a wide card's sheet says what to try if every band has bars" with scenario
   })
 }
 
-test "a sheet that isn't saved draws no warning" with scenarios {
+// Returns what `calibrate` says after the size, for a card that has 104 ribs and 982 columns.
+fn calibration_advice(ribs: Str, options: Str) -> Text {
+  card = card_with(poses: 1, dpi: 100, width: "250", thickness: 4).replace("0.42", "1.5")
+  write_file("card", card.replace("40 lpi", ribs))
+  result = run_command("calibrate card -o out {options}")
+  expect result.exit_code == 0 and result.stdout == ""
+  if result.stderr.starts_with("out: print") {
+    result.stderr.cut('\n').1 else ""
+  } else {
+    result.stderr
+  }
+}
+
+test "a sheet gets a coarser step exactly when it has no warning and spans under 1%"
+    with scenarios {
+  set_time_limit(120s)
+  (ribs, amount) = each(("10.58 lpi", 10_580_000), ("2.4 mm", 2_400_000))
+  bands = each(1, 2, 3, 6)
+  widest = amount / 100 / max(bands - 1, 1)
+  finest = amount.ceil_div(982)
+  units = each(widest + 1, widest, widest - 1, finest, finest - 1)
+  step = F64(units) / 1e6
+  with_cards(() => {
+    advice = calibration_advice(ribs, "--bands {bands} --step {step}")
+    if bands == 1 or units >= widest {
+      expect advice == ""
+    } else if units < finest {
+      expect advice.lines().size == 1
+        and advice.starts_with("ribbed: warning: the step is too fine")
+    } else {
+      expect advice == "out: if every band has bars, try --step {F64(5 * units) / 1e6} first\n"
+    }
+  })
+}
+
+test "a sheet that's seen through plastic gets the same advice" with scenarios {
+  with_cards(() => {
+    expect calibration_advice("2.4 mm", "--bands 2 --step 0.02 --through 2.5")
+      == "out: if every band has bars, try --step 0.1 first\n"
+  })
+}
+
+test "a sheet that isn't saved draws no warning or advice" with scenarios {
   with_cards(() => {
     expect run_command("calibrate card -o lost/out --step 0.000001")
+      == CommandResult { exit_code: 3, stderr: "ribbed: \"lost/out\": no such file or folder\n" }
+    expect run_command("calibrate card -o lost/out --step 0.1 --bands 2")
       == CommandResult { exit_code: 3, stderr: "ribbed: \"lost/out\": no such file or folder\n" }
     expect run_command("calibrate card -o out --step 0.000001 --through 1")
       == rejection("--through: 1 lpi isn't within a factor of 2 of the card's 40 lpi")
