@@ -77,6 +77,15 @@ the evenest, and otherwise one of the two on either side is. At the default step
 0.05 lpi on a 100 mm card at 40 lpi and 600 dpi. On a card that's nearly as wide as it's far away, or
 from 200 mm or nearer, the reading can be one band further off.
 
+**If every band has bars,** the plastic may be beyond them all, since a wide card's bands are close
+together. If they span under 1% of the card's spacing, and there's no warning, `calibrate` ends by
+naming five times the step:
+
+    s.ppm: if every band has bars, try --step 0.05 first
+
+Then measure in two passes. Print a coarse sheet with that `--step`, and put its evenest band on the
+`ribs` line, even if that still has a bar. Then calibrate again without it, and read the fine sheet.
+
 `calibrate` warns if neighboring bands would look alike: if a rib has under 2.3 columns, if the card
 has under 100, or if the `--step` is too fine, and then it names the least step that will do. A step
 has to slip by a column across the card, and by 0.08 of a rib across the card or 100 ribs, whichever
@@ -195,7 +204,8 @@ Only tested:
   lines is compared with a large one. The report's tilts are tried on many lenses, with up to 24 poses.
 - **That the evenest band has the plastic's spacing,** in both units, at the default step, through a
   sweep of tilts, and from 2.3 to 30 columns to a rib. At the finest step with no warning, it's
-  less than a step from the plastic's spacing, on cards of 25 to 200 mm that are seen from 400.
+  less than a step from the plastic's spacing, on cards of 25 to 200 mm that are seen from 400. Two
+  passes are tried on a 300 mm card.
 - **That no command changes the card through a redirection,** of either stream, under five names.
 - **That `-o` keeps a file with a `ribs` line,** and replaces pictures and other files, in every
   command that saves.

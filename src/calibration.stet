@@ -121,6 +121,13 @@ pub proof fn only_fine_steps_are_warned_of(card: Card, count: BandCount, step: A
   claim warning_for(card, count, step) is not some(:fine_step(_))
 }
 
+// Returns a step to try first, if the bands span under 1% of the card's spacing, and so could all
+// miss the plastic's. A sheet that has a warning gets none.
+pub fn coarser_step(card: Card, count: BandCount, step: Amount) -> Exact? {
+  is_narrow = count > 1 and step * (count - 1) * 100 < card.spacing.amount
+  if is_narrow and warning_for(card, count, step) is none { step * 5 } else { none }
+}
+
 // The middle band has the card's own spacing.
 pub fn Calibration.new(card: Card, count: BandCount, step: Amount) -> Calibration {
   spacings = List.filled_by(count, at => {

@@ -160,6 +160,18 @@ test "a wide card can be measured from as near as its width" {
   expect_each_spacing_is_found(two_pose_card("400", "40 lpi", 360))
 }
 
+test "two passes find plastic that's beyond a wide card's default bands" {
+  set_time_limit(120s)
+  truth = each("39.82", "40.15", "40.23")
+  card = two_pose_card("300", "40 lpi", 720)
+  plastic = card.other_plastic(Exact.read(truth) else panic("that's a number"))
+  step = coarser_step(card, 11, default_step(card)) else panic("the bands span 0.25%")
+  rough = evenest_label(card, Calibration(card, 11, step), plastic)
+
+  nearer = two_pose_card("300", "{rough} lpi", 720)
+  expect evenest_label(nearer, Calibration(nearer, 11, default_step(nearer)), plastic) == truth
+}
+
 test "a card that's an inch wide can be measured" {
   expect_each_spacing_is_found(two_pose_card("25.4", each("40 lpi", "0.635 mm"), each(120, 600)))
 }

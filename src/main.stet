@@ -202,6 +202,10 @@ fn calibrate(file: cli.File, options: CalibrateOptions) {
   }
 
   warn(calibration.warning_for(card, options.bands, step)?.explanation())
+  if calibration.coarser_step(card, options.bands, step) is some(coarser) {
+    shown = coarser.text().without_trailing_zeros()
+    io.print_error("{options.out.text()}: if every band has bars, try --step {shown} first")
+  }
 }
 
 fn impose(file: cli.File, options: ImposeOptions) {

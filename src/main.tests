@@ -688,7 +688,8 @@ test "a step that would read the wrong band on a fine printer draws a warning" w
 
 test "a step that slips exactly one column draws no warning" with scenarios {
   with_cards(() => {
-    expect calibration_warnings(card_with(poses: 2, dpi: 400, width: "25.4"), "--step 0.1") == []
+    expect calibration_warnings(card_with(poses: 2, dpi: 400, width: "25.4"), "--step 0.1")
+      == ["out: if every band has bars, try --step 0.5 first"]
   })
 }
 
