@@ -1,7 +1,7 @@
 # Notes
 
 ## Open questions about the spec
-- Rule 6 only lets a reading be a band off if the card is nearly as wide as it's far away. In the simulation, the finest step that draws no warning can also be one band off if the viewer is very near: a 100 mm card at 15 lpi from 200 mm, or a 25 mm card under a 2 mm lens from 130 mm. Should such a viewer get a warning, or should the rule allow it? For now there's no warning, and README.md says so.
+- Rule 6 only lets a reading be a band off if the card is nearly as wide as it's far away. In the simulation, the finest step that draws no warning can also be one band off if the viewer is very near: a 100 mm card at 15 lpi from 200 mm, or a 25 mm card under a lens that's 2 mm thick from 130 mm. Should such a viewer get a warning, or should the rule allow it? For now there's no warning, and README.md says so.
 
 ## Rules that must always hold
 1. Strips never drift. However far across the sheet, each one's edges are within half a printer column of where the rib spacing and the holds put them.

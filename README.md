@@ -174,15 +174,15 @@ Proved of the report and the calibration sheet:
   tested.
 - **The step that a warning advises draws no warning,** and any smaller step draws the same advice.
   With no warning, neighboring bands slip apart by a column and by 0.08 of a rib, as above, and a
-  step that meets both limits is never called too fine. That doesn't prove that the evenest band is
-  the right one. The limits of 2.3 and 100 columns, and that the default step isn't too fine, are
-  only tested.
+  step that meets both limits, counting whole columns, is never called too fine. That doesn't prove
+  that the evenest band is the right one. The limits of 2.3 and 100 columns, and that the default
+  step isn't too fine, are only tested.
 
 Proved of your card file:
 - **Nothing is saved** until the card has been accepted, and the system has said that the output is
-  a different file from the card. Unless it's a standard stream, it has also been searched for another
-  card, and none was found. Each is asked once, before the save begins. That the search finds every
-  card, and that only streams skip it, is only tested.
+  a different file from the card. Unless it's taken for a standard stream, it has also been checked,
+  and not taken for another card. Each is asked once, before the save begins. Recognizing a card, a
+  picture or a stream is only tested.
 - **No report or plan is printed** until the system has said that standard output isn't the card's
   file. The card isn't even read until it has said the same of standard error. Keeping the help and
   complaints about the command line out of a card is only tested.
