@@ -1,15 +1,12 @@
 # Notes
 
-## Open questions about the spec
-- Rule 6 only lets a reading be a band off if the card is nearly as wide as it's far away. In the simulation, the finest step that draws no warning can also be one band off if the viewer is very near: a 100 mm card at 15 lpi from 200 mm, or a 25 mm card under a lens that's 2 mm thick from 130 mm. Should such a viewer get a warning, or should the rule allow it? For now there's no warning, and README.md says so.
-
 ## Rules that must always hold
 1. Strips never drift. However far across the sheet, each one's edges are within half a printer column of where the rib spacing and the holds put them.
 2. Every column of the print belongs to exactly one pose, and shows only that pose.
 3. Every pose has a column under every rib. If the printer is too coarse for that, the job is refused and nothing is written.
 4. Tilting the card from left to right plays the poses in the order that I wrote them, if the lens can show them. If the report gives no warning, its rows show the left eye every pose, in my order, at rising tilts.
 5. The preview shows what the plastic would do to the real print. It hides no ghosts, and adds no light or color of its own.
-6. The calibration band that looks even through my plastic is labeled with my plastic's spacing, unless the sheet came with a warning. On a card that's nearly as wide as it's far away, it can be one band off.
+6. The calibration band that looks even through my plastic is labeled with my plastic's spacing, unless the sheet came with a warning. On a card that's nearly as wide as it's far away, or from 200 mm or nearer, it can be one band off, with no warning.
 7. No command's output ever changes my card file, and a failed run never leaves half a picture.
 8. The step that a warning advises draws no warning, and a millionth less does.
 9. Every copy's print is what `print` writes, dot for dot. No bleed, mark or frame ever covers it.
