@@ -5,7 +5,7 @@ import ./lens { Index, Lens, Plastic }
 import ./spacing { Amount, Dpi, Exact, Side, Spacing, Unit, to_float }
 import ./strips { Strips }
 import ./viewer { Viewer }
-import ./words { Mistake, Words }
+import ./words { Mistake, Words, lines_of }
 
 type PoseCount = Int where 1 <= it <= 1_000_000
 
@@ -72,7 +72,7 @@ data Settings {
 
 pub fn Card.read(text: Str) -> Card {
   var settings = Settings {}, artwork = Artwork()
-  for at, line in text.trim_prefix("\u{feff}").lines() {
+  for at, line in lines_of(text) {
     var words = Words(line, at + 1)
     if words.is_at_end() { continue }
     keyword = words.name()

@@ -1,4 +1,4 @@
-// The command line. Only this module touches files.
+// The command line.
 import cli
 import file_details
 import io
@@ -18,7 +18,7 @@ import ./report { report, tilts_for_poses }
 import ./rig { Rig }
 import ./spacing { Amount }
 import ./viewer { Tilt }
-import ./words { Mistake, Words }
+import ./words { Mistake, has_ribs_line }
 
 // Files are only read and written by the calls that the next claims name.
 claim never uses files except [
@@ -331,28 +331,6 @@ fn open_stored(path: Path) -> io.Reader? {
   } catch io.Error { reason: :denied, .. } {
     return none
   }
-}
-
-// Enough bytes to tell whether a line's first word is `ribs`: its four, and one more character.
-const first_word_size = 8
-
-// The file may be huge, with no line breaks, so this only holds on to the start of each line.
-fn has_ribs_line(edit file: io.Reader) -> Bool {
-  while file.fill(3) > 0 and file.buffered().starts_with("\u{feff}") { file.skip(3) }
-  while file.fill(first_word_size) > 0 {
-    start = file.buffered().first_items(first_word_size)
-    if start.decode_char(0) is some((first, size)) and first.is_space() {
-      file.skip(size)
-    } else if start.starts_with("ribs") and Words(start.utf8_lossy(), 1).eat("ribs") {
-      return true
-    } else {
-      while file.fill(1) > 0 and file.buffered()[0] != '\n' {
-        file.skip(file.buffered().find_or_end('\n'))
-      }
-    }
-  }
-
-  false
 }
 
 fn run_command_line() -> u8 {

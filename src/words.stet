@@ -1,4 +1,5 @@
-// Reads the words of one line of a card file, from left to right.
+// How a card file is cut into lines and words. A line's words are read from left to right.
+import io
 import unicode
 
 // What's wrong with a card file. It has no line number if something is missing altogether.
@@ -6,6 +7,11 @@ pub data Mistake { line_number: Int?, message: Text }
 
 // No drawing needs more, and it keeps the squares of distances finite.
 const max_number = 1_000_000.0
+
+// Some editors begin a file with this.
+const byte_order_mark = "\u{feff}"
+
+pub fn lines_of(file: Str) -> List<Str> { file.trim_prefix(byte_order_mark).lines() }
 
 pub type Words { line_number: Int, all: List<Str>, at: Size = 0 }
 
@@ -61,6 +67,34 @@ fn number_from(word: Str, low: F64) -> F64? {
 
 pub fn Words.end(self) {
   if not @is_at_end() { fail @expected("the end of the line") }
+}
+
+const max_char_size = 4
+
+// Enough bytes to tell whether a line's first word is `ribs`, which takes one more character.
+const first_word_size = "ribs".size + max_char_size
+
+// Whether the first word of any line is `ribs`, as `lines_of` and `Words` would read it. The file
+// may be huge, with no line breaks, so this only holds on to the start of each line.
+pub fn has_ribs_line(edit file: io.Reader) -> Bool {
+  while file.fill(byte_order_mark.size) > 0 and file.buffered().starts_with(byte_order_mark) {
+    file.skip(byte_order_mark.size)
+  }
+
+  while file.fill(first_word_size) > 0 {
+    start = file.buffered().first_items(first_word_size)
+    if start.decode_char(0) is some((first, size)) and first.is_space() {
+      file.skip(size)
+    } else if start.starts_with("ribs") and Words(start.utf8_lossy(), 1).eat("ribs") {
+      return true
+    } else {
+      while file.fill(1) > 0 and file.buffered()[0] != '\n' {
+        file.skip(file.buffered().find_or_end('\n'))
+      }
+    }
+  }
+
+  false
 }
 
 test "words are read in order, up to a comment" {
