@@ -8,17 +8,19 @@ import tasks
 import ./calibration { BandCount, Calibration, StepTooLarge }
 import ./card { Card, Refusal }
 import ./diagram { diagram }
+import ./failure { Failure, bad_input, not_written, refuse, reject }
 import ./imposition { Imposition }
 import ./interlace { Print }
 import ./layout { Bleed, Layout, Paper }
 import ./lens { Plastic }
+import ./overwrite { standard_error, standard_output }
 import ./preview { Preview, ViewSize }
 import ./raster { Raster }
 import ./report { report, tilts_for_poses }
 import ./rig { Rig }
 import ./spacing { Amount }
 import ./viewer { Tilt }
-import ./words { Mistake, has_ribs_line }
+import ./words { Mistake }
 
 // Files are only read and written by the calls that the next claims name.
 claim never uses files except [
@@ -47,8 +49,10 @@ claim before io.save_or_print(out, _) {
 // Nor until the output has been found to be no other card, or to be a standard stream.
 claim before io.save_or_print(out, _) {
   out is some(out_path)
-    and (is_card_file(out_path) returned false
-      or any is_standard_stream(named) returned true { identical(named.path(), out_path) })
+    and (overwrite.looks_like_card(out_path) returned false
+      or any overwrite.is_standard_stream(named) returned true {
+        identical(named.path(), out_path)
+      })
 }
 
 // Nothing is printed until standard output has been found not to lead to the card that was read.
@@ -64,9 +68,6 @@ spec fn is_safe_from(card_path: Path, stream: Path) -> Bool {
   io.is_same_file(card_path, stream) returned false
     or any io.stat(path) returned found { identical(path, stream) and found?.kind != :file }
 }
-
-const standard_output: Path = "/dev/stdout"
-const standard_error: Path = "/dev/stderr"
 
 // Interlaces a card's poses for a sheet of ribbed plastic, and shows what each eye will see.
 type Command =
@@ -122,14 +123,6 @@ PrintOptions is cli.Cli { out as "-o --out FILE" }
 const calibration_view_size = 700
 const time_to_clean_up = 5s
 
-const refused: u8 = 1
-const bad_input: u8 = 2
-const not_written: u8 = 3
-
-const overwrite_message = "the output would overwrite the card file"
-
-type Failure { exit_code: u8, message: Text }
-
 fn read_card(file: cli.File) -> Card {
   text = io.read_text(file.path()) catch e { fail reject("{e}") }
 
@@ -144,14 +137,9 @@ fn read_card(file: cli.File) -> Card {
   }
 }
 
-fn reject(message: Str) -> Failure { Failure { exit_code: bad_input, message } }
-
-fn refuse(reason: Str) -> Failure { Failure { exit_code: refused, message: "refused: {reason}" } }
-
 fn run(command: Command) {
   match command {
     :report(file) => {
-      if leads_to(standard_output, file.path()) { fail reject(overwrite_message) }
       job = report(read_card(file))
       print_text(job.text)
       warn(job.warning)
@@ -209,10 +197,6 @@ fn calibrate(file: cli.File, options: CalibrateOptions) {
 }
 
 fn impose(file: cli.File, options: ImposeOptions) {
-  if options.out is none and leads_to(standard_output, file.path()) {
-    fail reject(overwrite_message)
-  }
-
   card = read_card(file)
   copies = Layout(card, options.paper, options.bleed) catch no_room {
     fail refuse(no_room.explanation())
@@ -234,35 +218,11 @@ fn save_sheet<R: Raster>(sheet: R, card: Card, card_file: cli.File, out: cli.Fil
 
 fn save(card_file: cli.File, out: cli.File, fill: fn(fn([u8]) fails io.Error) fails io.Error) {
   {
-    if io.is_same_file(card_file.path(), out.path()) { fail reject(overwrite_message) }
-    if not is_standard_stream(out) and is_card_file(out.path()) {
-      fail reject("the output would overwrite a card file")
-    }
-
+    overwrite.check_save(card_file, out)
     save_until_signal(out.path(), fill)
   } catch io.Error(e) {
     fail Failure { exit_code: not_written, message: "{e}" }
   }
-}
-
-// A picture's dots can spell anything, so a picture is known by how it begins.
-fn is_card_file(path: Path) -> Bool {
-  var file = open_stored(path) else return false
-  _ = file.fill("<svg".size)
-  is_picture = file.buffered().starts_with("P6") or file.buffered().starts_with("<svg")
-  not is_picture and has_ribs_line(edit file)
-}
-
-const stream_names: List<Text> = [
-  "/dev/stdout", "/dev/stderr", "/dev/fd/1", "/dev/fd/2", "/proc/self/fd/1", "/proc/self/fd/2",
-]
-
-// A save to a standard stream adds to whatever the shell opened, and replaces nothing. This goes by
-// the name, since `-o b.card >> b.card` leads to the same file and does replace it.
-fn is_standard_stream(out: cli.File) -> Bool {
-  if stream_names.has(out.text()) { return true }
-  file_details.metadata(out.path(), follow: false)?.kind == :link
-    and stream_names.has(file_details.link_target(out.path()).utf8_lossy())
 }
 
 // Ctrl-C cancels the save, which removes the hidden file that it was writing, and only then ends
@@ -290,14 +250,6 @@ fn warn(warning: Text?) {
   if warning is some(message) { io.print_error("ribbed: warning: {message}") }
 }
 
-// Whether writing to a standard stream would change the card, as after `>> CARD`. A pipe or a
-// terminal keeps nothing, so a card may be read from the same one.
-fn leads_to(stream: Path, card_path: Path) -> Bool {
-  (io.stat(stream)?.kind == :file and io.is_same_file(card_path, stream)) catch e {
-    fail reject("{e}")
-  }
-}
-
 fn Command.card_file(self) -> cli.File {
   match self {
     :report(file) | :print(file, _) | :preview(file, _) | :calibrate(file, _) => file
@@ -305,32 +257,19 @@ fn Command.card_file(self) -> cli.File {
   }
 }
 
+fn Command.prints_text(self) -> Bool {
+  match self {
+    :report(_) => true
+    :impose(_, options) => options.out is none
+    :print(_, _) | :preview(_, _) | :calibrate(_, _) | :rays(_, _) => false
+  }
+}
+
 // Prints the help, or what's wrong with the command line.
 fn explain_usage(stop: cli.Error) -> u8 {
-  if holds_a_card(standard_error) { return bad_input }
-  if stop.reason is :help and holds_a_card(standard_output) { fail reject(overwrite_message) }
+  if overwrite.messages_would_spoil_any_card() { return bad_input }
+  if stop.reason is :help { overwrite.check_help() }
   cli.report(stop)
-}
-
-// Until the command line is understood, the limits let none of its files be looked at. So a card is
-// known by its `ribs` line.
-fn holds_a_card(stream: Path) -> Bool {
-  {
-    var file = open_stored(stream) else return false
-    has_ribs_line(edit file)
-  } catch e {
-    fail reject("{e}")
-  }
-}
-
-// Opens a file that could be a card. A log may be closed to reading, but a card isn't.
-fn open_stored(path: Path) -> io.Reader? {
-  {
-    if io.stat(path)?.kind != :file { return none }
-    io.reader(path)
-  } catch io.Error { reason: :denied, .. } {
-    return none
-  }
 }
 
 fn run_command_line() -> u8 {
@@ -338,9 +277,8 @@ fn run_command_line() -> u8 {
     return explain_usage(stop)
   }
 
-  // There's nowhere to say why, since any message would spoil the card.
-  if leads_to(standard_error, command.card_file().path()) { return bad_input }
-
+  if overwrite.messages_would_spoil(command.card_file()) { return bad_input }
+  if command.prints_text() { overwrite.check_printing(command.card_file()) }
   run(command)
   0
 }
