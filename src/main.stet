@@ -1,21 +1,20 @@
-// The command line.
+// The command line, and what each command does. The claims here cover all that `main` leads to.
 import cli
 import file_details
 import io
-import sockets
 import system
-import tasks
 import ./calibration { BandCount, Calibration, StepTooLarge }
 import ./card { Card, Refusal }
 import ./diagram { diagram }
-import ./failure { Failure, bad_input, not_written, refuse, reject }
+import ./failure { bad_input, refuse, reject }
 import ./imposition { Imposition }
 import ./interlace { Print }
 import ./layout { Bleed, Layout, Paper }
 import ./lens { Plastic }
+import ./output { print_text, save, save_sheet, warn }
 import ./overwrite { standard_error, standard_output }
 import ./preview { Preview, ViewSize }
-import ./raster { Raster }
+import ./raster
 import ./report { report, tilts_for_poses }
 import ./rig { Rig }
 import ./spacing { Amount }
@@ -121,7 +120,6 @@ CalibrateOptions is cli.Cli { out as "-o --out FILE" }
 PrintOptions is cli.Cli { out as "-o --out FILE" }
 
 const calibration_view_size = 700
-const time_to_clean_up = 5s
 
 fn read_card(file: cli.File) -> Card {
   text = io.read_text(file.path()) catch e { fail reject("{e}") }
@@ -206,48 +204,6 @@ fn impose(file: cli.File, options: ImposeOptions) {
     some(out) => save_sheet(Imposition(copies), card, file, out)
     none => print_text(copies.plan())
   }
-}
-
-// PPM has no place for a resolution, so the card maker has to be told how large to print it.
-fn save_sheet<R: Raster>(sheet: R, card: Card, card_file: cli.File, out: cli.File) {
-  save(card_file, out, add => raster.write_ppm(sheet, add))
-  io.print_error(
-    "{out.text()}: print its {sheet.width()} x {sheet.height()} dots at {card.dpi} dpi, with no scaling"
-  )
-}
-
-fn save(card_file: cli.File, out: cli.File, fill: fn(fn([u8]) fails io.Error) fails io.Error) {
-  {
-    overwrite.check_save(card_file, out)
-    save_until_signal(out.path(), fill)
-  } catch io.Error(e) {
-    fail Failure { exit_code: not_written, message: "{e}" }
-  }
-}
-
-// Ctrl-C cancels the save, which removes the hidden file that it was writing, and only then ends
-// the program.
-fn save_until_signal(out: Path, fill: fn(fn([u8]) fails io.Error) fails io.Error) {
-  (_, received) = sockets.until_signal([:int, :term, :hup], time_to_clean_up, () => {
-    io.save_or_print(out, add => fill(bytes => {
-      // Writing never waits, so it wouldn't notice a signal by itself.
-      if not tasks.yield_now() { fail io.error(out, :canceled) }
-      add(bytes)
-    }))
-  })
-
-  if received is some(signal) { Signals.exit_with_signal(signal) }
-}
-
-fn print_text(text: Str) {
-  io.with_stdout(add => add(text)) catch e {
-    fail Failure { exit_code: not_written, message: "the output is incomplete: {e}" }
-  }
-}
-
-// A command calls this last, so that one that fails gives no warning.
-fn warn(warning: Text?) {
-  if warning is some(message) { io.print_error("ribbed: warning: {message}") }
 }
 
 fn Command.card_file(self) -> cli.File {
