@@ -6,32 +6,15 @@ import server/scenarios {
 import tasks
 import unix { SignalKind }
 import ./color { Pixel }
+import ./commands/runner {
+  Answer, Saver, answer_to, file_names, picture_from, plan_for, refusal, rejection,
+  saved_picture_starts_with, with_cards,
+}
 import ./holds { Hold }
 import ./optics_model { expect_preview_of }
 import ./paper_model { PaperModel }
 import ./pictures { Picture }
 import ./samples { initials, spaces, traffic_light, with_holds }
-
-fn with_cards(scene: fn()) {
-  coarse = traffic_light.replace("600 dpi", "100 dpi")
-  typo = traffic_light.replace("lpi", "lip")
-  scenarios.run(
-    main,
-    autostart: false,
-    files: [("card", traffic_light), ("coarse", coarse), ("typo", typo)],
-    scene,
-  )
-}
-
-const refusal = CommandResult {
-  exit_code: 1,
-  stderr: "ribbed: refused: at 100 dpi, a rib of 40 lpi has room for 2 poses, and not 3. "
-    + "That takes 120 dpi or more\n",
-}
-
-fn rejection(message: Str) -> CommandResult {
-  CommandResult { exit_code: 2, stderr: "ribbed: {message}\n" }
-}
 
 test "the report describes the job" with scenarios {
   with_cards(() => {
@@ -265,13 +248,6 @@ test "the print is saved with its size" with scenarios {
   })
 }
 
-// Runs a command on a card, and returns the picture that it saves.
-fn picture_from(card: Str, command: Str, options: Str = "") -> Picture {
-  write_file("card", card)
-  expect run_command("{command} card -o out {options}".trim()).exit_code == 0
-  Picture.read(read_file_bytes("out") else panic("it was saved"))
-}
-
 // A card that's two dots high. Each pose has its own red, and a green mark that fills one rib. On
 // the top row the marks count in from the right edge, and on the bottom one from the left.
 data MarkedCard {
@@ -430,15 +406,6 @@ test "every dot of a print with holds is right" (
   })
 }
 
-// The commands that save a picture.
-table Saver | command: Str {
-  print     | "print"
-  preview   | "preview"
-  calibrate | "calibrate"
-  rays      | "rays"
-  impose    | "impose --paper 46x23"
-}
-
 test "a refused job writes nothing" (saver: Saver) with scenarios {
   with_cards(() => {
     expect run_command("{saver.command} coarse -o out") == refusal
@@ -559,7 +526,7 @@ test "-o keeps any file with a ribs line, unless it's a picture, and replaces an
   command = "{saver.command} card -o out" + if saver == :preview { " --size 16" } else { "" }
   with_cards(() => {
     write_file("out", stored)
-    (result, saved) = answer_to(tiny_card(), command)
+    Answer { result, saved } = answer_to(tiny_card(), command)
     if not opening.is_picture and lines.any(stored_line => stored_line.line.is_ribs) {
       expect result == other_card_is_kept and saved == stored
     } else {
@@ -573,9 +540,9 @@ test "a card is known by its ribs line, whatever white space that has" with scen
   indent = " ".repeat(each(0, 4088, 4095))
   with_cards(() => {
     write_file("out", "{indent}{space}ribs{space}40{space}lpi")
-    expect answer_to(tiny_card(), "print card -o out").0 == other_card_is_kept
+    expect answer_to(tiny_card(), "print card -o out").result == other_card_is_kept
     write_file("out", "{indent}spare{space}ribs 40 lpi")
-    expect answer_to(tiny_card(), "print card -o out").0.exit_code == 0
+    expect answer_to(tiny_card(), "print card -o out").result.exit_code == 0
   })
 }
 
@@ -614,8 +581,6 @@ test "whatever fails, an earlier picture is kept or replaced whole" with scenari
   })
 }
 
-fn file_names() -> List<Text> { main_host().edit_disk(disk => disk.files.keys().sorted()) }
-
 test "a command that's stopped as it saves leaves nothing behind" (saver: Saver) with scenarios {
   (signal, exit_code) = each((SignalKind.int, 130), (SignalKind.term, 143), (SignalKind.hup, 129))
   with_cards(() => {
@@ -642,12 +607,12 @@ test "the calibration sheet takes a step and a number of bands" with scenarios {
   })
 }
 
-// Returns what `calibrate` says of three bands, apart from the size to print them at.
-fn calibration_warnings(card: Str, options: Str) -> List<Text> {
-  write_file("card", card)
-  result = run_command("calibrate card -o out --bands 3 {options}".trim())
+// Returns what `calibrate` says after the size to print at, which is a warning, a hint or nothing.
+fn advice_for(card: Str, options: Str) -> Text {
+  result = answer_to(card, "calibrate card -o out {options}".trim()).result
   expect result.exit_code == 0 and result.stdout == "" and saved_picture_starts_with("P6\n")
-  result.stderr.lines().filter(line => not line.starts_with("out: print")).map(line => Text(line))
+  (first_line, rest) = result.stderr.cut('\n')
+  if first_line.starts_with("out: print") { rest else "" } else { result.stderr }
 }
 
 test "a sheet that's too fine to read is saved with a warning" with scenarios {
@@ -673,23 +638,22 @@ test "a sheet that's too fine to read is saved with a warning" with scenarios {
     (in_mm, "--step 0.001 --through 0.635", "{too_fine}; use 0.00127 or more"),
   )
   with_cards(() => {
-    expect calibration_warnings(card, options) == ["ribbed: warning: {warning}"]
+    expect advice_for(card, "--bands 3 {options}") == "ribbed: warning: {warning}\n"
   })
 }
 
 test "a step that would read the wrong band on a fine printer draws a warning" with scenarios {
   card = card_with(poses: 2, dpi: 2400).replace("100 5", "100 70") + "viewer distance 400 eyes 1"
   with_cards(() => {
-    expect calibration_warnings(card, "--step 0.005 --through 40") == [
-      "ribbed: warning: the step is too fine to tell neighboring bands apart; use 0.020383 or more",
-    ]
+    expect advice_for(card, "--bands 3 --step 0.005 --through 40")
+      == "ribbed: warning: the step is too fine to tell neighboring bands apart; use 0.020383 or more\n"
   })
 }
 
 test "a step that slips exactly one column draws no warning" with scenarios {
   with_cards(() => {
-    expect calibration_warnings(card_with(poses: 2, dpi: 400, width: "25.4"), "--step 0.1")
-      == ["out: if every band has bars, try --step 0.5 first"]
+    expect advice_for(card_with(poses: 2, dpi: 400, width: "25.4"), "--bands 3 --step 0.1")
+      == "out: if every band has bars, try --step 0.5 first\n"
   })
 }
 
@@ -704,17 +668,10 @@ test "a wide card's sheet says what to try if every band has bars" with scenario
   })
 }
 
-// Returns what `calibrate` says after the size, for a card that has 104 ribs and 982 columns.
-fn calibration_advice(ribs: Str, options: Str) -> Text {
+// It has 104 ribs and 982 columns.
+fn poster(ribs: Str) -> Text {
   card = card_with(poses: 1, dpi: 100, width: "250", thickness: 4).replace("0.42", "1.5")
-  write_file("card", card.replace("40 lpi", ribs))
-  result = run_command("calibrate card -o out {options}")
-  expect result.exit_code == 0 and result.stdout == ""
-  if result.stderr.starts_with("out: print") {
-    result.stderr.cut('\n').1 else ""
-  } else {
-    result.stderr
-  }
+  card.replace("40 lpi", ribs)
 }
 
 test "a sheet gets a coarser step exactly when it has no warning and spans under 1%"
@@ -727,7 +684,7 @@ test "a sheet gets a coarser step exactly when it has no warning and spans under
   units = each(widest + 1, widest, widest - 1, finest, finest - 1)
   step = F64(units) / 1e6
   with_cards(() => {
-    advice = calibration_advice(ribs, "--bands {bands} --step {step}")
+    advice = advice_for(poster(ribs), "--bands {bands} --step {step}")
     if bands == 1 or units >= widest {
       expect advice == ""
     } else if units < finest {
@@ -741,7 +698,7 @@ test "a sheet gets a coarser step exactly when it has no warning and spans under
 
 test "a sheet that's seen through plastic gets the same advice" with scenarios {
   with_cards(() => {
-    expect calibration_advice("2.4 mm", "--bands 2 --step 0.02 --through 2.5")
+    expect advice_for(poster("2.4 mm"), "--bands 2 --step 0.02 --through 2.5")
       == "out: if every band has bars, try --step 0.1 first\n"
   })
 }
@@ -755,10 +712,6 @@ test "a sheet that isn't saved draws no warning or advice" with scenarios {
     expect run_command("calibrate card -o out --step 0.000001 --through 1")
       == rejection("--through: 1 lpi isn't within a factor of 2 of the card's 40 lpi")
   })
-}
-
-fn saved_picture_starts_with(header: Str) -> Bool {
-  read_file_bytes("out") is some(bytes) and bytes.starts_with(header)
 }
 
 test "the preview has a tilt for each pose, unless some are chosen" with scenarios {
@@ -931,14 +884,6 @@ test "the rays are saved as SVG" with scenarios {
 }
 
 fn inch_card() -> Text { card_with(poses: 3, dpi: 254).replace("100 5", "25.4 25.4") }
-
-fn plan_for(card: Str, options: Str) -> Text {
-  write_file("card", card)
-  before = file_names()
-  result = run_command("impose card {options}")
-  expect result.exit_code == 0 and result.stderr == "" and file_names() == before
-  result.stdout
-}
 
 test "the plan says where each acrobat goes" with scenarios {
   card = card_with(poses: 8, dpi: 1200).replace("100 5", "100 70").replace("40 lpi", "40.05 lpi")
@@ -1114,11 +1059,6 @@ test "every dot of the paper is right with holds" (
   var card = MarkedCard { width_tenths: 103, millionths, is_lpi: false, dpi: 0, poses: 3, holds }
   card.dpi = card.least_dpi() + spare_dpi / 5
   with_cards(() => expect_marked_paper(card, "75x40", bleed / 2))
-}
-
-fn answer_to(card: Str, command: Str) -> (CommandResult, List<u8>?) {
-  write_file("card", card)
-  (run_command(command), read_file_bytes("out"))
 }
 
 test "only the holds' proportions show in any answer" with scenarios {
