@@ -5,7 +5,6 @@ import server/scenarios {
 }
 import tasks
 import unix { SignalKind }
-import ./color { Pixel }
 import ./commands/runner {
   Answer, Saver, answer_to, file_names, picture_from, plan_for, refusal, rejection,
   saved_picture_starts_with, with_cards,
@@ -14,6 +13,7 @@ import ./holds { Hold }
 import ./optics_model { expect_preview_of }
 import ./paper_model { PaperModel }
 import ./pictures { Picture }
+import ./print_model { MarkedCard, Poses }
 import ./samples { initials, spaces, traffic_light, with_holds }
 
 test "the report describes the job" with scenarios {
@@ -248,160 +248,67 @@ test "the print is saved with its size" with scenarios {
   })
 }
 
-// A card that's two dots high. Each pose has its own red, and a green mark that fills one rib. On
-// the top row the marks count in from the right edge, and on the bottom one from the left.
-data MarkedCard {
-  width_tenths: Int,
-  millionths: Int,
-  is_lpi: Bool,
-  dpi: Int,
-  poses: Int,
-  holds: List<Int> = [],
-}
-
-// The poses that have no hold on their line have 1.
-fn MarkedCard.all_holds(self) -> List<Int> { @holds + List.filled(@poses - @holds.size, 1) }
-
-// Returns a rib's width in millimeters, as a fraction.
-fn MarkedCard.rib_width(self) -> (Int, Int) {
-  if @is_lpi { (25_400_000, @millionths) } else { (@millionths, 1_000_000) }
-}
-
-fn MarkedCard.ribs(self) -> Int { @width_tenths * @rib_width().1 / (10 * @rib_width().0) }
-
-fn MarkedCard.least_dpi(self) -> Int {
-  holds = @all_holds().sorted()
-  (254 * @rib_width().1 * holds.sum()).ceil_div(10 * @rib_width().0 * holds[0])
-}
-
-fn MarkedCard.marked_rib(self, pose: Int, row: Int) -> Int {
-  if row == 0 { @ribs() - 1 - pose } else { pose }
-}
-
-fn MarkedCard.file(self) -> Text {
-  width = F64(@width_tenths) / 10
-  rib = F64(@rib_width().0) / F64(@rib_width().1)
-  row_height = 25.0 / F64(@dpi)
-  var file = """
-    size {width} {(2 * row_height).to_fixed(6)}
-    ribs {(F64(@millionths) / 1e6).to_fixed(6)} {if @is_lpi { "lpi" } else { "mm" }}
-    printer {@dpi} dpi
-    lens radius {rib} thickness {3 * rib} index 1.5
-    viewer distance 2000 eyes 63
-
-    """
-  for pose in 0..@poses {
-    ending = if @holds.get(pose) is some(hold) { " hold {hold}" } else { "" }
-    file += "pose {pose}{ending}\nrect #{(20 * pose).hex(2)}0000 0 0 2000 2000\n"
-    for row in 0..2 {
-      left = width / 2 + (F64(@marked_rib(pose, row)) - F64(@ribs()) / 2) * rib
-      file += "rect #{(20 * pose).hex(2)}ff00 {left} {F64(row) * row_height} {rib} {row_height}\n"
-    }
-  }
-
-  file
-}
-
-// The model walks along the row, and moves to the next strip whenever a dot's center passes an
-// edge. Its lengths are millimeters times a common denominator.
-fn MarkedCard.model_row(self, row: Int) -> List<Pixel> {
-  holds = @all_holds()
-  dot = 254 * @rib_width().1 * holds.sum()
-  strip = 10 * @rib_width().0 * @dpi
-  var pixels = List<Pixel>(), edge: i128 = 0
-  for rib in 0..@ribs() {
-    for pose in reverse 0..@poses {
-      edge += strip * holds[pose]
-      green: u8 = if rib == @marked_rib(pose, row) { 255 } else { 0 }
-      while i128(pixels.size) * dot + dot / 2 < edge {
-        pixels.push(Pixel { red: u8(20 * pose), green, blue: 0 })
-      }
-    }
-  }
-
-  pixels
-}
-
-fn expect_marked_print(card: MarkedCard) {
-  print = picture_from(card.file(), "print")
+fn expect_marked_print(card: MarkedCard, dpi: Int) {
+  print = picture_from(card.file(dpi), "print")
   expect print.height() == 2
   for y, row in print.rows {
-    model = card.model_row(y)
+    model = card.model_row(dpi, y)
     expect row.size == model.size
     for x in 0..row.size { expect (x, row[x]) == (x, model[x]) }
   }
 }
 
 test "every dot of a wide print with an awkward spacing is right" with scenarios {
-  card = each(
-    MarkedCard { width_tenths: 20_000, millionths: 40_070_000, is_lpi: true, dpi: 600, poses: 8 },
-    MarkedCard { width_tenths: 19_995, millionths: 633_700, is_lpi: false, dpi: 300, poses: 5 },
+  (width_tenths, millionths, is_lpi, poses, dpi) =
+    each((20_000, 40_070_000, true, 8, 600), (19_995, 633_700, false, 5, 300))
+  card = MarkedCard { width_tenths, millionths, is_lpi, poses: :plain(poses) }
+  with_cards(() => expect_marked_print(card, dpi))
+}
 
-    // A strip here is only 1.00002 columns wide.
-    MarkedCard { width_tenths: 12_345, millionths: 75_123_457, is_lpi: true, dpi: 601, poses: 8 },
-
-    // So is the narrowest of these.
-    MarkedCard {
-      width_tenths: 20_000,
-      millionths: 75_123_457,
-      is_lpi: true,
-      dpi: 601,
-      poses: 3,
-      holds: [97, 19, 36],
-    },
-  )
-  with_cards(() => expect_marked_print(card))
+test "every dot is right if the narrowest strip is only 1.00002 columns wide" with scenarios {
+  (width_tenths, poses) = each((12_345, Poses.plain(8)), (20_000, Poses.held([97, 19, 36])))
+  card = MarkedCard { width_tenths, millionths: 75_123_457, is_lpi: true, poses }
+  with_cards(() => expect_marked_print(card, dpi: 601))
 }
 
 type WidthTenths = Int where 20 <= it <= 3000
 type Percent = Int where 0 <= it <= 100
 type Millionths = Int where 0 <= it <= 999_999
-type Poses = Int where 1 <= it <= 12
+type PoseCount = Int where 1 <= it <= 12
 
 test "every dot of a print is right" (
   width_tenths: WidthTenths,
   coarse: Percent,
   fine: Millionths,
   is_lpi: Bool,
-  poses: Poses,
+  poses: PoseCount,
   spare_dpi: u8,
 ) with scenarios {
   millionths = if is_lpi { (15 + coarse) * 1_000_000 + fine } else { 200_000 + fine }
-  least_dpi = if is_lpi {
-    (poses * millionths).ceil_div(1_000_000)
-  } else {
-    (poses * 25_400_000).ceil_div(millionths)
-  }
-
-  card = MarkedCard { width_tenths, millionths, is_lpi, dpi: least_dpi + spare_dpi, poses }
-  with_cards(() => expect_marked_print(card))
+  card = MarkedCard { width_tenths, millionths, is_lpi, poses: :plain(poses) }
+  with_cards(() => expect_marked_print(card, card.least_dpi() + spare_dpi))
 }
 
 test "every dot of a print with holds is right" (
   width_tenths: WidthTenths,
   fine: Millionths,
   is_lpi: Bool,
-  poses: Poses,
+  poses: PoseCount,
   drawn: [Hold; 12],
   spare_dpi: u8,
 ) with scenarios {
   millionths = if is_lpi { 5_100_000 + 3 * fine } else { 3_000_000 + 2 * fine }
-  holds = drawn[..poses].map(hold => Int(hold))
-  var card = MarkedCard {
+  card = MarkedCard {
     width_tenths: 50 + width_tenths / 3,
     millionths,
     is_lpi,
-    dpi: 0,
-    poses,
-    holds,
+    poses: :held(drawn[..poses].map(hold => Int(hold))),
   }
 
-  card.dpi = card.least_dpi() + spare_dpi
   with_cards(() => {
-    expect_marked_print(card)
+    expect_marked_print(card, card.least_dpi() + spare_dpi)
 
-    write_file("card", MarkedCard { ..card, dpi: card.least_dpi() - 1 }.file())
-    result = run_command("print card -o out")
+    result = answer_to(card.file(card.least_dpi() - 1), "print card -o out").result
     expect result.exit_code == 1 and result.stderr.contains("That takes {card.least_dpi()} dpi")
   })
 }
@@ -995,20 +902,20 @@ test "the paper is saved with its size, and no plan" with scenarios {
   })
 }
 
-fn expect_marked_paper(card: MarkedCard, paper: Str, bleed_tenths: Int) {
-  file = card.file().replace("distance 2000", "distance 130")
+fn expect_marked_paper(card: MarkedCard, dpi: Int, paper: Str, bleed_tenths: Int) {
+  file = card.file(dpi, distance: 130)
   options = "--paper {paper} --bleed {F64(bleed_tenths) / 10}"
   parsed = Card.read(file)
   previewed = Rig(parsed, parsed.ribs, columns: 0, parsed.plastic)
   model = PaperModel {
     print: picture_from(file, "print"),
     plan: plan_for(file, options),
-    dpi: card.dpi,
+    dpi,
     bleed_tenths,
-    rib_dots: (10 * card.dpi * card.rib_width().0, 254 * card.rib_width().1),
+    rib_dots: (10 * dpi * card.rib_width().0, 254 * card.rib_width().1),
     own_rib_dots: previewed.plastic.rib_width / previewed.column_width,
     ribs: card.ribs(),
-    holds: card.all_holds(),
+    holds: card.holds(),
   }
 
   model.expect_picture(picture_from(file, "impose", options))
@@ -1028,21 +935,21 @@ test "every dot of the paper is right" (
 ) with scenarios {
   set_time_limit(120s)
   millionths = if is_lpi { 5_100_000 + 20 * fine } else { 1_000_000 + 4 * fine }
-  card = MarkedCard {
-    width_tenths: 103,
-    millionths,
-    is_lpi,
-    dpi: 26 * poses + spare_dpi / 5,
-    poses,
-  }
-
-  with_cards(() => expect_marked_paper(card, "{45 + wider / 2}x{40 + higher / 10}", bleed / 2))
+  card = MarkedCard { width_tenths: 103, millionths, is_lpi, poses: :plain(poses) }
+  dpi = 26 * poses + spare_dpi / 5
+  with_cards(() => expect_marked_paper(card, dpi, "{45 + wider / 2}x{40 + higher / 10}", bleed / 2))
 }
 
 test "every dot is right with a fine printer, or the widest bleed" with scenarios {
   (dpi, paper, bleed_tenths) = each((401, "60x32", 15), (401, "45x24", 0), (121, "121x58", 200))
-  card = MarkedCard { width_tenths: 60, millionths: 40_070_000, is_lpi: true, dpi, poses: dpi / 40 }
-  with_cards(() => expect_marked_paper(card, paper, bleed_tenths))
+  card = MarkedCard {
+    width_tenths: 60,
+    millionths: 40_070_000,
+    is_lpi: true,
+    poses: :plain(dpi / 40),
+  }
+
+  with_cards(() => expect_marked_paper(card, dpi, paper, bleed_tenths))
 }
 
 type ShortHold = Int where 2 <= it <= 5
@@ -1056,9 +963,9 @@ test "every dot of the paper is right with holds" (
   set_time_limit(120s)
   holds = drawn.map(hold => Int(hold))
   millionths = 2_000_000 + 3 * fine
-  var card = MarkedCard { width_tenths: 103, millionths, is_lpi: false, dpi: 0, poses: 3, holds }
-  card.dpi = card.least_dpi() + spare_dpi / 5
-  with_cards(() => expect_marked_paper(card, "75x40", bleed / 2))
+  card = MarkedCard { width_tenths: 103, millionths, is_lpi: false, poses: :held(holds) }
+  dpi = card.least_dpi() + spare_dpi / 5
+  with_cards(() => expect_marked_paper(card, dpi, "75x40", bleed / 2))
 }
 
 test "only the holds' proportions show in any answer" with scenarios {
