@@ -1,102 +1,19 @@
 // These tests run the real main on a simulated machine.
+import tasks
+import unix { SignalKind }
 import server/scenarios {
   CommandResult, check_all_or_nothing, main_host, read_file, read_file_bytes, run_command,
   start_command, write_file,
-}
-import tasks
-import unix { SignalKind }
-import ./commands/runner {
-  Answer, Saver, answer_to, file_names, picture_from, plan_for, refusal, rejection,
-  saved_picture_starts_with, with_cards,
 }
 import ./holds { Hold }
 import ./optics_model { expect_preview_of }
 import ./paper_model { PaperModel }
 import ./pictures { Picture }
 import ./print_model { MarkedCard, Poses }
-import ./samples { initials, spaces, traffic_light, with_holds }
-
-test "the report describes the job" with scenarios {
-  with_cards(() => {
-    expect run_command("report card") == CommandResult {
-      stdout: """
-        Ribs     40 at 40 lpi, each over 15.0000 columns
-        Poses    3, each with 5.00 columns to a rib
-        Lens     focuses 1.393 mm down, and the print is 1.350 mm down
-        Sweep    the poses repeat after 41.8 degrees
-
-         Tilt  Left eye  Ghosts  Right eye  Ghosts
-         -9.5  red           0%  green          0%
-         +4.5  green         0%  blue           7%
-        +18.5  blue          0%  red           23%
-
-        """,
-    }
-  })
-}
-
-test "the report shows all twelve poses under the example's lens" with scenarios {
-  with_cards(() => {
-    names = List.filled_by(12, pose => "pose_{pose + 1}")
-    settings = traffic_light.cut_text("pose").0.replace("0.5 thickness 1.35", "0.42 thickness 1.07")
-    write_file("card", settings + names.map(name => "pose {name}\n").join(""))
-    report = run_command("report card").stdout
-    expect report.lines().last_items(12).map(row => Text(row.words().list()[1])) == names
-  })
-}
-
-// A card of empty poses, named from p1 up.
-fn card_with(poses: Int, dpi: Int, width: Str = "100", thickness: F64 = 1.07) -> Text {
-  settings = """
-    size {width} 5
-    ribs 40 lpi
-    lens radius 0.42 thickness {thickness} index 1.56
-    printer {dpi} dpi
-
-    """
-  settings + List.filled_by(poses, pose => "pose p{pose + 1}\n").join("")
-}
-
-test "a lens that shows every pose draws no warning, and #red can name a color" with scenarios {
-  plain = card_with(poses: 3, dpi: 600)
-  card = each(plain, with_holds(plain, [2, 2, 2]))
-  with_cards(() => {
-    write_file("card", card + "color #red #ff0000\nrect #red 0 0 10 1\n")
-    expect run_command("report card") == CommandResult {
-      stdout: """
-        Ribs     157 at 40 lpi, each over 15.0000 columns
-        Poses    3, each with 5.00 columns to a rib
-        Lens     focuses 1.170 mm down, and the print is 1.070 mm down
-        Sweep    the poses repeat after 52.7 degrees
-
-         Tilt  Left eye  Ghosts  Right eye  Ghosts
-        -13.1  p1            1%  p2            13%
-         +4.5  p2            0%  p2            31%
-        +22.1  p3            1%  p1            37%
-
-        """,
-    }
-  })
-}
-
-test "the report gives a pose that lingers one row, at the middle of its strip" with scenarios {
-  with_cards(() => {
-    write_file("card", card_with(poses: 2, dpi: 600) + "pose p3 hold 2\n")
-    expect run_command("report card") == CommandResult {
-      stdout: """
-        Ribs     157 at 40 lpi, each over 15.0000 columns
-        Poses    3, with 3.75 to 7.50 columns to a rib
-        Lens     focuses 1.170 mm down, and the print is 1.070 mm down
-        Sweep    the poses repeat after 52.7 degrees
-
-         Tilt  Left eye  Ghosts  Right eye  Ghosts
-        -15.3  p1            3%  p2             0%
-         -2.1  p2            0%  p3            29%
-        +17.7  p3            0%  p3             0%
-
-        """,
-    }
-  })
+import ./samples { card_with, inch_card, initials, spaces, traffic_light, with_holds }
+import ./commands/runner {
+  Answer, Saver, answer_to, file_names, picture_from, plan_for, rejection,
+  saved_picture_starts_with, with_cards,
 }
 
 test "a hold that's pasted with no-break spaces is a hold" with scenarios {
@@ -105,130 +22,6 @@ test "a hold that's pasted with no-break spaces is a hold" with scenarios {
   card = each(plain + "pose p3\u{a0}hold\u{a0}2\n", pasted)
   with_cards(() => {
     expect answer_to(card, "report card") == answer_to(plain + "pose p3 hold 2\n", "report card")
-  })
-}
-
-test "the report finds the narrowest and widest strips among several" with scenarios {
-  with_cards(() => {
-    write_file(
-      "card",
-      with_holds(card_with(poses: 4, dpi: 1200), [5, 2, 3, 7]).replace("p3", "hold"),
-    )
-    expect run_command("report card") == CommandResult {
-      stdout: """
-        Ribs     157 at 40 lpi, each over 30.0000 columns
-        Poses    4, with 3.53 to 12.35 columns to a rib
-        Lens     focuses 1.170 mm down, and the print is 1.070 mm down
-        Sweep    the poses repeat after 52.7 degrees
-
-         Tilt  Left eye  Ghosts  Right eye  Ghosts
-        -14.1  p1            2%  p2             2%
-         -3.3  p2            5%  hold           0%
-         +4.5  hold          0%  p4             3%
-        +20.1  p4            0%  p4             0%
-
-        """,
-    }
-  })
-}
-
-test "a pose that uses another doesn't get its hold" with scenarios {
-  with_cards(() => {
-    poses = "pose p1 hold 3\nrect #ff0000 0 0 10 1\npose p2\nuse p1 at 20 0\n"
-    write_file("card", card_with(poses: 0, dpi: 720) + poses)
-    expect run_command("report card") == CommandResult {
-      stdout: """
-        Ribs     157 at 40 lpi, each over 18.0000 columns
-        Poses    2, with 4.50 to 13.50 columns to a rib
-        Lens     focuses 1.170 mm down, and the print is 1.070 mm down
-        Sweep    the poses repeat after 52.7 degrees
-
-         Tilt  Left eye  Ghosts  Right eye  Ghosts
-         -2.1  p1            0%  p1             0%
-        +24.3  p2            7%  p1            20%
-
-        """,
-    }
-  })
-}
-
-test "the report warns of a lens that can't show the poses in turn" with scenarios {
-  set_time_limit(120s)
-  with_cards(() => {
-    write_file("card", card_with(poses: 12, dpi: 1440, thickness: 0.7))
-    expect run_command("report card") == CommandResult {
-      stdout: """
-        Ribs     157 at 40 lpi, each over 36.0000 columns
-        Poses    12, each with 3.00 columns to a rib
-        Lens     focuses 1.170 mm down, and the print is 0.700 mm down
-        Sweep    the poses repeat after 80.2 degrees
-
-         Tilt  Left eye  Ghosts  Right eye  Ghosts
-        -32.3  p1           51%  p2            60%
-        -25.7  p2           54%  p3            64%
-        -19.0  p3           65%  p4            73%
-         -7.4  p4           71%  p5            76%
-         +3.4  p5           76%  p9            74%
-         +1.1  p5           76%  p8            77%
-         +7.9  p8           76%  p9            71%
-         +5.6  p8           76%  p9            72%
-        +16.2  p9           71%  p10           64%
-        +28.0  p10          65%  p11           55%
-        +34.7  p11          54%  p12           43%
-        +41.3  p12          51%  p1            32%
-
-        """,
-      stderr: "ribbed: warning: the lens doesn't show these poses in turn: p6, p7, p8\n",
-    }
-  })
-}
-
-test "no other command warns of the lens" with scenarios {
-  command = each("print", "preview --size 16", "calibrate --bands 2", "rays")
-  with_cards(() => {
-    write_file("card", card_with(poses: 12, dpi: 1440, width: "3", thickness: 0.7))
-    expect run_command("report card").stderr.contains("warning")
-    result = run_command("{command} card -o out")
-    expect result.exit_code == 0 and not result.stderr.contains("warning")
-  })
-}
-
-test "a card that can't be used is explained" with scenarios {
-  with_cards(() => {
-    expect run_command("report coarse") == refusal
-    expect run_command("report typo")
-      == rejection("typo:2: expected 'lpi' or 'mm', but found 'lip'")
-    expect run_command("report lost") == rejection("\"lost\": no such file or folder")
-  })
-}
-
-test "a color that's named like another color is a mistake" with scenarios {
-  with_cards(() => {
-    write_file(
-      "card",
-      """
-        size 10 5
-        ribs 40 lpi
-        lens radius 0.42 thickness 1.07 index 1.56
-        printer 300 dpi
-        color #ff0000 #00ff00
-        pose p1
-        rect #ff0000 0 0 10 1
-        """,
-    )
-    expect run_command("print card -o out")
-      == rejection("card:5: '#ff0000' is already a color, so it can't be a color's name")
-    expect read_file_bytes("out") is none
-  })
-}
-
-test "a bad hold, or a hold on a layer, is a mistake on its line" with scenarios {
-  with_cards(() => {
-    write_file("card", card_with(poses: 1, dpi: 600) + "pose p2 hold 0\n")
-    expect run_command("report card")
-      == rejection("card:6: expected a whole number from 1 to 100, but found '0'")
-    write_file("card", card_with(poses: 0, dpi: 600) + "layer l hold 2\npose p1\n")
-    expect run_command("report card") == rejection("card:5: only a pose can have a hold")
   })
 }
 
@@ -310,26 +103,6 @@ test "every dot of a print with holds is right" (
 
     result = answer_to(card.file(card.least_dpi() - 1), "print card -o out").result
     expect result.exit_code == 1 and result.stderr.contains("That takes {card.least_dpi()} dpi")
-  })
-}
-
-test "a refused job writes nothing" (saver: Saver) with scenarios {
-  with_cards(() => {
-    expect run_command("{saver.command} coarse -o out") == refusal
-    expect read_file_bytes("out") is none
-  })
-}
-
-test "a hold that would crowd out another pose is refused" (saver: Saver) with scenarios {
-  with_cards(() => {
-    write_file("card", with_holds(card_with(poses: 2, dpi: 600), [1, 15]))
-    expect run_command("{saver.command} card -o out") == CommandResult {
-      exit_code: 1,
-      stderr: "ribbed: refused: at 600 dpi, a rib of 40 lpi has under a column for its narrowest "
-        + "strip, which is 1/16 of it. That takes 640 dpi or more\n",
-    }
-
-    expect read_file_bytes("out") is none
   })
 }
 
@@ -790,8 +563,6 @@ test "the rays are saved as SVG" with scenarios {
   })
 }
 
-fn inch_card() -> Text { card_with(poses: 3, dpi: 254).replace("100 5", "25.4 25.4") }
-
 test "the plan says where each acrobat goes" with scenarios {
   card = card_with(poses: 8, dpi: 1200).replace("100 5", "100 70").replace("40 lpi", "40.05 lpi")
     + "viewer distance 600 eyes 63"
@@ -864,12 +635,6 @@ test "paper with no room for a copy is refused" with scenarios {
     }
 
     expect read_file_bytes("out") is none
-  })
-}
-
-test "a card that the printer can't do gets no plan" with scenarios {
-  with_cards(() => {
-    expect run_command("impose coarse --paper 287x200") == refusal
   })
 }
 

@@ -48,3 +48,17 @@ pub fn initials(pixels: [Pixel]) -> Text {
 
   letters.join("")
 }
+
+// A card of empty poses, named from p1 up.
+pub fn card_with(poses: Int, dpi: Int, width: Str = "100", thickness: F64 = 1.07) -> Text {
+  settings = """
+    size {width} 5
+    ribs 40 lpi
+    lens radius 0.42 thickness {thickness} index 1.56
+    printer {dpi} dpi
+
+    """
+  settings + List.filled_by(poses, pose => "pose p{pose + 1}\n").join("")
+}
+
+pub fn inch_card() -> Text { card_with(poses: 3, dpi: 254).replace("100 5", "25.4 25.4") }
