@@ -78,6 +78,12 @@ cat card | "$PROGRAM" report /dev/stdin | grep -q Ghosts || complain 'no report'
 line='a terminal'
 script -qec '"$PROGRAM" report /dev/stdin' /dev/null < card | grep -q Ghosts || complain 'no report'
 
+# A picture isn't saved under another name for the card.
+for name in hard soft "'$PWD/card'"; do
+  expect_kept 2 "print card -o $name"
+  [ "$(cat err)" = 'ribbed: the output would overwrite the card file' ] || complain "$(cat err)"
+done
+
 # A card that's piped in has no name for the command to know it by.
 expect_kept 2 'print /dev/stdin -o card < card'
 [ "$(cat err)" = 'ribbed: the output would overwrite the card file' ] || complain "$(cat err)"
@@ -95,6 +101,13 @@ for saver in print 'preview --size 16' 'calibrate --bands 2 --step 1' \
     [ "$(cat err)" = 'ribbed: the output would overwrite a card file' ] || complain "$(cat err)"
   done
 done
+
+# A card is found after a gigabyte with no line break.
+truncate -s 1G padded
+{ echo; cat original; } >> padded
+expect_kept 2 'rays card -o padded'
+[ "$(cat err)" = 'ribbed: the output would overwrite a card file' ] || complain "$(cat err)"
+rm padded
 
 # A redirection is written wherever it leads, even to a log that quotes a card.
 "$PROGRAM" print original -o picture 2> err

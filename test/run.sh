@@ -120,28 +120,6 @@ kill -TERM $!
 expect_exit 143 wait $!
 [ -z "$(ls -A stopped)" ] || { echo "a stopped print left $(ls -A stopped)"; exit 1; }
 
-# Other names for the card file.
-cp card original
-ln card hard
-ln -s card soft
-for name in hard soft "$PWD/card"; do
-  expect_exit 2 "$PROGRAM" print card -o "$name"
-  expect_text err 'the output would overwrite the card file'
-done
-expect_exit 2 sh -c '"$0" rays card -o /dev/stdout >> card' "$PROGRAM"
-cmp card original
-
-expect_exit 2 sh -c '"$0" report card >> card' "$PROGRAM"
-expect_text err 'the output would overwrite the card file'
-cmp card original
-
-# A card is found after a gigabyte with no line break.
-truncate -s 1G padded
-{ echo; cat card; } >> padded
-expect_exit 2 "$PROGRAM" rays card -o padded
-expect_text err 'the output would overwrite a card file'
-rm padded
-
 # A warning that names scores of poses is one whole line, and a report that's lost has none.
 sed 's/^size .*/size 3 3/; s/1200 dpi/10000 dpi/; s/thickness [0-9.]*/thickness 0.7/; /^color/,$d' card > blurred
 seq -f 'pose the_acrobat_in_midair_%g' 240 >> blurred

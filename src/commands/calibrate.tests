@@ -1,6 +1,5 @@
 // The saved calibration sheet, and what's said about it.
 import server/scenarios { CommandResult, read_file, run_command, write_file }
-import /src/card
 import /src/optics_model { expect_preview_of }
 import /src/pictures { Picture }
 import /src/samples { card_with, initials, traffic_light }

@@ -1,6 +1,5 @@
 // The saved print, dot by dot.
 import server/scenarios { CommandResult, read_file_bytes, run_command, write_file }
-import /src/card
 import /src/holds { Hold }
 import /src/print_model { MarkedCard, Poses }
 import /src/samples { card_with, with_holds }
