@@ -1,14 +1,14 @@
-import ./card { Card }
-import ./samples { initials, traffic_light }
+import ./card_files { CardFile, traffic_light }
+import ./samples { initials }
 
 // The print is 20 of these pairs of ribs.
 test "ribs of three and a half columns go on unbroken, on every side" {
-  card = Card.read(traffic_light.replace("600 dpi", "140 dpi"))
+  card = CardFile { ..traffic_light, dpi: 140 }.card()
   expect initials(row(Print(card), 16, each(-16, 0, 13, 29))) == "gr{"bgrbbgr".repeat(24)}bg"
 }
 
 // With 4.5 columns to a rib, the centers at -1.5, -4.5 and -7.5 are on edges.
 test "left of the print too, a center that's on an edge goes to the right" {
-  card = Card.read(traffic_light.replace("600 dpi", "180 dpi"))
+  card = CardFile { ..traffic_light, dpi: 180 }.card()
   expect initials(row(Print(card), 9, 0)) == "bggrbbgrr".repeat(22)
 }

@@ -1,4 +1,4 @@
-import ./samples { traffic_light, with_holds }
+import ./card_files { CardFile, held_lights, lights, traffic_light }
 
 // Returns the x at which each of an eye's rays ends.
 fn landings(svg: Str, eye: Eye) -> List<F64> {
@@ -12,7 +12,7 @@ fn landings(svg: Str, eye: Eye) -> List<F64> {
 }
 
 test "each eye's rays end on the strip that it sees" {
-  svg = diagram(Card.read(traffic_light), -9.5)
+  svg = diagram(traffic_light.card(), -9.5)
 
   // The middle rib runs from 300 to 600, with the first pose on its right. The ray that's nearest
   // the groove may slip into the next rib.
@@ -22,7 +22,7 @@ test "each eye's rays end on the strip that it sees" {
 }
 
 test "a pose that lingers has a wider strip" {
-  svg = diagram(Card.read(with_holds(traffic_light.replace("600", "640"), [1, 1, 2])), 0)
+  svg = diagram(CardFile { ..traffic_light, dpi: 640, drawing: held_lights(1, 1, 2) }.card(), 0)
 
   // The print's ribs are a little wider than the plastic's 300 pixels.
   for pose, pixels in [75, 75, 150] {
@@ -33,6 +33,7 @@ test "a pose that lingers has a wider strip" {
 }
 
 test "a pose's name can't break the picture" {
-  svg = diagram(Card.read(traffic_light.replace("pose red", "pose <r&d>")), 0)
+  drawing = lights(["pose <r&d>", "pose green", "pose blue"])
+  svg = diagram(CardFile { ..traffic_light, drawing }.card(), 0)
   expect svg.contains(">1. &lt;r&amp;d&gt;</text>")
 }

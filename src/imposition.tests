@@ -1,10 +1,9 @@
 // These tests lay one piece of plastic on the first copy, as the preview does on a single card, and
 // trace rays through it to the rest of the paper.
-import ./card { Card }
+import ./card_files { CardFile, traffic_light }
 import ./color { Light }
 import ./layout { Bleed, Paper }
 import ./rig { Rig }
-import ./samples { traffic_light }
 import ./spacing { Side }
 
 const rays = 16
@@ -41,7 +40,7 @@ fn Desk.look(self, row: [Pixel], from: Int, to: Int, degrees: F64) -> List<Light
 
 // The ribs in a print, the ribs in a repeat and the copies across are each both odd and even.
 fn for_each_layout(check: fn(Layout)) {
-  card = Card.read(traffic_light.replace("25.4", each("25.4", "26.1")))
+  card = CardFile { ..traffic_light, width: each(25.4, 26.1) }.card()
   bleed: Bleed = each(2, 2.3)
   width: Side = each(50, 90, 130.05, 230)
   check(Layout(card, Paper { width, height: 30 }, bleed))

@@ -1,5 +1,5 @@
+import ./card_files { CardFile, traffic_light }
 import ./rig { Rig }
-import ./samples
 
 type Millimeters = Int where 2 <= it <= 200
 type Tenths = Int where 0 <= it <= 15_000
@@ -16,14 +16,15 @@ data Job {
 }
 
 fn Job.card(self) -> Card {
-  Card.read("""
-    size {@width} {@height}
-    ribs {if @is_lpi { "40.{@wobble} lpi" } else { "1.{@wobble} mm" }}
-    printer {50 + 5 * Int(@spare_dpi)} dpi
-    lens radius 1 thickness 2.4 index 1.57
-    viewer distance {200 + Int(@farther)} eyes 63
-    pose only
-    """)
+  CardFile {
+    width: F64(@width),
+    height: F64(@height),
+    ribs: if @is_lpi { "40.{@wobble} lpi" } else { "1.{@wobble} mm" },
+    dpi: 50 + 5 * Int(@spare_dpi),
+    lens: "radius 1 thickness 2.4 index 1.57",
+    viewer: "distance {200 + Int(@farther)} eyes 63",
+    drawing: "pose only",
+  }.card()
 }
 
 fn Job.refusal(self, width: Side, height: Side) -> NoRoom? {
@@ -76,7 +77,7 @@ test "the copies repeat at the preview's ribs" (job: Job, wider: Tenths, higher:
 
 // The repeat is 56 ribs of 6.3363 dots, or 354.8, and a copy is 354 dots wide.
 test "a copy that's a fraction of a dot too many is left out" {
-  card = Card.read(samples.traffic_light.replace("600 dpi", "254 dpi"))
+  card = CardFile { ..traffic_light, dpi: 254 }.card()
   expect Layout(card, Paper { width: 80.8, height: 30 }, 2).lefts == [277]
   expect Layout(card, Paper { width: 80.9, height: 30 }, 2).lefts == [100, 455]
 }

@@ -1,9 +1,9 @@
-import ./card { Card }
+import ./card_files { CardFile, traffic_light }
 import ./interlace { Print }
-import ./samples { initials, traffic_light }
+import ./samples { initials }
 
-fn preview_of(card_text: Str, tilts: Tilts, size: ViewSize) -> Preview {
-  card = Card.read(card_text)
+fn preview_of(file: CardFile, tilts: Tilts, size: ViewSize) -> Preview {
+  card = file.card()
   print = Print(card)
   Preview(print, Rig(card, card.ribs, print.width(), card.plastic), tilts, size)
 }
@@ -27,7 +27,7 @@ test "many tilts wrap into rows, in reading order" {
 }
 
 test "cards of any shape can be drawn at the steepest tilts" {
-  size = each("0.635 0.000001", "0.635 50", "400 0.1")
-  preview = preview_of(traffic_light.replace("25.4 2.54", size), [-60, 60], 16)
+  (width, height) = each((0.635, 0.000001), (0.635, 50.0), (400.0, 0.1))
+  preview = preview_of(CardFile { ..traffic_light, width, height }, [-60, 60], 16)
   for y in 0..preview.height() { expect preview.row(y).size == preview.width() }
 }

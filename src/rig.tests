@@ -1,7 +1,7 @@
-import ./samples { traffic_light }
+import ./card_files { CardFile, traffic_light }
 
-// 200 mm wide, with 315 ribs of 15 columns.
-fn wide_card() -> Card { Card.read(traffic_light.replace("25.4", "200.025")) }
+// It has 315 ribs of 15 columns.
+const wide_card = CardFile { ..traffic_light, width: 200.025 }
 
 fn mean_column(glimpses: [Glimpse]) -> F64 {
   total = glimpses.sum(glimpse => (glimpse.column else panic("it's on the print")) * glimpse.rays)
@@ -9,7 +9,7 @@ fn mean_column(glimpses: [Glimpse]) -> F64 {
 }
 
 test "from between the eyes, every rib shows the middle of its own strips" {
-  card = wide_card()
+  card = wide_card.card()
   rig = Rig(card, 315, 4725, card.plastic)
   for rib in 1..314 {
     seen = (mean_column(rig.look(rib, :left, 0)) + mean_column(rig.look(rib, :right, 0))) / 2
@@ -20,7 +20,7 @@ test "from between the eyes, every rib shows the middle of its own strips" {
 }
 
 test "each eye sees the far side of a rib" {
-  card = wide_card()
+  card = wide_card.card()
   rig = Rig(card, 315, 4725, card.plastic)
 
   // These are from a separate calculation. The rib's middle is at 2362.5, a narrow beam would land
@@ -33,13 +33,13 @@ test "each eye sees the far side of a rib" {
 type Degrees = Int where -60 <= it <= 60
 
 test "no ray is lost" (degrees: Degrees, eye: Eye, rib: u8) {
-  card = wide_card()
+  card = wide_card.card()
   glimpses = Rig(card, 315, 4725, card.plastic).look(Int(rib), eye, F64(degrees))
   expect glimpses.sum(glimpse => glimpse.rays) == rays_per_rib
 }
 
 test "a steep look through an outer rib finds bare paper" {
-  card = Card.read(traffic_light)
+  card = traffic_light.card()
   rig = Rig(card, 40, 600, card.plastic)
 
   // One ray grazes the rib's far flank, and is bent almost straight down.
@@ -58,14 +58,16 @@ test "the card's own plastic is in step with its print at both edges" (
   thicker: Percent,
   denser: Percent,
 ) {
-  card = Card.read("""
-    size {width} 1
-    ribs 0.5 mm
-    printer 254 dpi
-    lens radius 0.5 thickness {0.5 + F64(thicker) / 50} index {1.3 + F64(denser) / 200}
-    viewer distance {width + width * farther / 50} eyes 0.000001
-    pose only
-    """)
+  card = CardFile {
+    width: F64(width),
+    height: 1,
+    ribs: "0.5 mm",
+    dpi: 254,
+    lens: "radius 0.5 thickness {0.5 + F64(thicker) / 50} index {1.3 + F64(denser) / 200}",
+    viewer: "distance {width + width * farther / 50} eyes 0.000001",
+    drawing: "pose only",
+  }.card()
+
   rig = Rig(card, card.ribs, 10 * width, card.plastic)
   for rib in [0, card.ribs - 1] {
     crest = (F64(rib) + 0.5) * rig.plastic.rib_width

@@ -1,20 +1,11 @@
 // These tests print whole cards, since a seam only shows as a row of the print.
-import ./card { Card }
+import ./card_files { CardFile }
 import ./color { Pixel }
 import ./interlace { Print }
 
-fn card_for(size: Str, dpi: Int, drawing: Str) -> Card {
-  Card.read("""
-    size {size}
-    ribs 40 lpi
-    lens radius 0.42 thickness 1.07 index 1.56
-    printer {dpi} dpi
-    {drawing}
-    """)
-}
-
 // Returns the rows of a card's print that aren't all of one gray.
-fn rows_unlike(level: u8, card: Card) -> List<Int> {
+fn rows_unlike(level: u8, file: CardFile) -> List<Int> {
+  card = file.card()
   print = Print(card)
   gray = Pixel { red: level, green: level, blue: level }
   List.filled_by(print.height(), y => y).filter(y => print.row(y).any(dot => dot != gray))
@@ -29,18 +20,19 @@ test "stacked rectangles leave no white row" {
       rect #414141 0 6.35  {width} 3.175
       rect #414141 0 9.525 {width} {rest}
     """
-  expect rows_unlike(0x41, card_for("{width} {height}", 300, drawing)) == []
+  expect rows_unlike(0x41, CardFile { width, height, dpi: 300, drawing }) == []
 }
 
 test "a half and its turned copy leave no white row" {
   drawing = "layer half\nrect #000000 0 0 100 35\npose a\nuse half\nuse half at 100 70 turn 180"
-  expect rows_unlike(0, card_for("100 70", each(300, 360, 720), drawing)) == []
+  expect rows_unlike(0, CardFile { width: 100, height: 70, dpi: each(300, 360, 720), drawing })
+    == []
 }
 
 // One coat leaves a fifth of the light, which sRGB writes as 124.
 test "a see-through half and its turned copy paint their middle row once" {
   drawing = "layer half\nrect #000000cc -1 0 3 3\npose a\nuse half\nuse half at 0.635 6 turn 180"
-  expect rows_unlike(124, card_for("0.635 6", 120, drawing)) == []
+  expect rows_unlike(124, CardFile { width: 0.635, height: 6, dpi: 120, drawing }) == []
 }
 
 test "long shapes that are turned by many laps leave no white row" {
@@ -51,7 +43,7 @@ test "long shapes that are turned by many laps leave no white row" {
       use half at 1 0.05 turn 360000 scale 3
       use half at 1 0.05 turn 999900 scale 7
     """
-  expect rows_unlike(0, card_for("2 0.1", 40, drawing)) == []
+  expect rows_unlike(0, CardFile { width: 2, height: 0.1, dpi: 40, drawing }) == []
 }
 
 type Thousandths = Int where -999_999 <= it <= 999_999
@@ -98,7 +90,7 @@ fn Half.layer(self, name: Str, is_below: Bool) -> Text {
 
 // Returns how far down a card some row's center is.
 fn center_of_row(pick: u8, height: F64, dpi: Int) -> F64 {
-  rows = Print(card_for("2 {height}", dpi, "pose a")).height()
+  rows = Print(CardFile { width: 2, height, dpi, drawing: "pose a" }.card()).height()
   (F64(Int(pick) % rows) + 0.5) * height / F64(rows)
 }
 
@@ -116,7 +108,7 @@ test "shapes that meet edge to edge print as one shape would, however they're pl
   for miss in [0, 1e-9, -1e-9, 1e-8, -1e-8, 1e-7, -1e-7, 1e-6, -1e-6] {
     seam = center_of_row(row, height, dpi) + miss
     drawing = "layer both\nuse upper\nuse lower\npose a\nuse both at 1 {seam} turn {slant else 0}"
-    expect rows_unlike(124, card_for("2 {height}", dpi, halves + drawing)) == []
+    expect rows_unlike(124, CardFile { width: 2, height, dpi, drawing: halves + drawing }) == []
   }
 }
 
@@ -128,7 +120,7 @@ test "a row shows the drawing along its center, to within a millionth of a milli
   height = F64(tenths) / 10
   center = center_of_row(row, height, dpi)
   for (top, rows_drawn) in [(center - 2e-6, 0), (center - 0.5e-6, 1), (center + 1e-6, 0)] {
-    card = card_for("2 {height}", dpi, "pose a\nrect #000000 0 {top} 2 0.000001")
+    card = CardFile { width: 2, height, dpi, drawing: "pose a\nrect #000000 0 {top} 2 0.000001" }
     expect rows_unlike(255, card).size == rows_drawn
   }
 }

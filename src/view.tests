@@ -1,11 +1,12 @@
 import ./card { Card }
+import ./card_files { CardFile, traffic_light }
 import ./interlace { Print }
 import ./lens { Plastic }
-import ./samples as cards
+import ./samples { initials }
 
 // Returns the rows of what an eye sees, in a frame that's 40 pixels wide.
-fn see(card_text: Str, eye: Eye, tilt: Tilt) -> List<List<Pixel>> {
-  card = Card.read(card_text)
+fn see(file: CardFile, eye: Eye, tilt: Tilt) -> List<List<Pixel>> {
+  card = file.card()
   see_through(card, card.plastic, eye, tilt)
 }
 
@@ -22,12 +23,12 @@ fn see_through(card: Card, plastic: Plastic, eye: Eye, tilt: Tilt) -> List<List<
 fn middle_of(rows: [List<Pixel>]) -> Pixel { rows[rows.size / 2][20] }
 
 test "the two eyes can see different poses" {
-  expect cards.initials([middle_of(see(cards.traffic_light, :left, -9.5))]) == "r"
-  expect cards.initials([middle_of(see(cards.traffic_light, :right, -9.5))]) == "g"
+  expect initials([middle_of(see(traffic_light, :left, -9.5))]) == "r"
+  expect initials([middle_of(see(traffic_light, :right, -9.5))]) == "g"
 }
 
 test "a lens that's out of focus lets both neighbors show through" {
-  thin = cards.traffic_light.replace("radius 0.5 thickness 1.35", "radius 2 thickness 2.786")
+  thin = CardFile { ..traffic_light, lens: "radius 2 thickness 2.786 index 1.56" }
   light = middle_of(see(thin, :left, 4.5)).light()
 
   // The beam is half a rib wide, and the strip is a third.
@@ -38,24 +39,27 @@ test "a lens that's out of focus lets both neighbors show through" {
 type Degrees = Int where -60 <= it <= 60
 
 test "the plastic adds no light and takes none away" (degrees: Degrees, eye: Eye) {
-  light = middle_of(see(cards.traffic_light, eye, F64(degrees))).light()
+  light = middle_of(see(traffic_light, eye, F64(degrees))).light()
   expect (light.red + light.green + light.blue - 1).abs() < 0.02
 }
 
-const flag = """
-  size 40 20
-  ribs 1 mm
-  printer 100 dpi
-  lens radius 1 thickness 3 index 1.5
-  viewer distance 40 eyes 1
-  pose only
-    rect #0000ff 0 0 40 20
-    rect #ff0000 0 0 20 10
-  """
+const flag = CardFile {
+  width: 40,
+  height: 20,
+  ribs: "1 mm",
+  dpi: 100,
+  lens: "radius 1 thickness 3 index 1.5",
+  viewer: "distance 40 eyes 1",
+  drawing: """
+    pose only
+      rect #0000ff 0 0 40 20
+      rect #ff0000 0 0 20 10
+    """,
+}
 
 test "the picture is upright, and not mirrored" {
   rows = see(flag, :left, 0)
-  expect cards.initials([rows[4][9], rows[4][30], rows[15][9], rows[15][30]]) == "rbbb"
+  expect initials([rows[4][9], rows[4][30], rows[15][9], rows[15][30]]) == "rbbb"
 }
 
 test "the near edge looks taller, and all of it is in the frame" {
@@ -70,11 +74,11 @@ test "the near edge looks taller, and all of it is in the frame" {
 }
 
 test "through the wrong plastic, the poses wipe across the card" {
-  card = Card.read(cards.traffic_light)
+  card = traffic_light.card()
   row = see_through(card, card.other_plastic(40.8), :left, 4.5)[2]
 
   // Narrower ribs slip 0.4 of a rib inward by each edge, which is more than a strip.
-  expect cards.initials([row[2], row[20], row[37]]) == "rgb"
+  expect initials([row[2], row[20], row[37]]) == "rgb"
 }
 
 type Period = Int where 2 <= it <= 12
@@ -99,7 +103,7 @@ Hatching is Raster {
 
 // Returns a view that's 16 pixels wide, where each is the average of `zoom` by `zoom` smaller ones.
 fn Hatching.lights(self, eye: Eye, tilt: Tilt, zoom: Int) -> List<List<Light>> {
-  card = Card.read(cards.traffic_light.replace("25.4", "63.5").replace("600", "160"))
+  card = CardFile { ..traffic_light, width: 63.5, dpi: 160 }.card()
   rig = Rig(card, card.ribs, @width(), card.plastic)
   height_mm = F64(@height()) * rig.column_width
   Frame { width, height, pixel_mm } = Frame(rig, height_mm, [tilt], size: 16)

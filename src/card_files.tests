@@ -1,0 +1,55 @@
+// The card files that tests use. A test gives a card's lines, or says how it differs from another.
+import ./card { Card }
+
+pub const acrobat_lens = "radius 0.42 thickness 1.07 index 1.56"
+
+// The ribs, lens and viewer are written as the rest of their lines.
+pub data CardFile {
+  width: F64,
+  height: F64,
+  ribs: Text = "40 lpi",
+  dpi: Int,
+  lens: Text = acrobat_lens,
+  viewer: Text? = none,
+  drawing: Text,
+}
+
+pub fn CardFile.text(self) -> Text {
+  viewer_line = if @viewer is some(viewer) { "viewer {viewer}\n" } else { "" }
+  """
+    size {six_places(@width)} {six_places(@height)}
+    ribs {@ribs}
+    printer {@dpi} dpi
+    lens {@lens}
+    {viewer_line}{@drawing}
+    """
+}
+
+fn six_places(side: F64) -> Text { side.to_fixed(6).without_trailing_zeros() }
+
+pub fn CardFile.card(self) -> Card { Card.read(@text()) }
+
+// An inch-wide card whose three poses are plain red, green and blue.
+pub const traffic_light = CardFile {
+  width: 25.4,
+  height: 2.54,
+  dpi: 600,
+  lens: "radius 0.5 thickness 1.35 index 1.56",
+  drawing: lights(["pose red", "pose green", "pose blue"]),
+}
+
+// Returns three drawings that begin with these lines, and are plain red, green and blue.
+pub fn lights(headings: [Text; 3]) -> Text {
+  """
+    {headings[0]}
+      rect #ff0000 0 0 2000 2000
+    {headings[1]}
+      rect #00ff00 0 0 2000 2000
+    {headings[2]}
+      rect #0000ff 0 0 2000 2000
+    """
+}
+
+pub fn held_lights(red: Int, green: Int, blue: Int) -> Text {
+  lights(["pose red hold {red}", "pose green hold {green}", "pose blue hold {blue}"])
+}
