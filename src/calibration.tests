@@ -1,58 +1,53 @@
 import ./card { Refusal }
-import ./rig { Glimpse, Rig, rays_per_rib }
+import ./card_files { CardFile, red_and_green, traffic_light }
 import ./lens { Plastic }
-import ./samples { initials, traffic_light }
+import ./rig { Glimpse, Rig, rays_per_rib }
+import ./samples { initials }
 import ./viewer { Eye }
 
-fn postcard(ribs: Str = "40 lpi") -> Card {
-  Card.read(traffic_light.replace("25.4", "100").replace("40 lpi", ribs))
-}
-
-fn two_pose_card(width: Str, ribs: Str, dpi: Int) -> Card {
-  text = traffic_light.replace("pose blue", "layer blue").replace("600 dpi", "{dpi} dpi")
-  Card.read(text.replace("25.4", width).replace("40 lpi", ribs))
-}
+const postcard = CardFile { ..traffic_light, width: 100 }
 
 fn Calibration.band_row(self, band: Int) -> List<Pixel> {
   @row(band * (band_height + band_gap) * @scale)
 }
 
-expect default_step(postcard()) == 0.05
-expect default_step(postcard("0.635 mm")) == 0.0005
+expect default_step(postcard.card()) == 0.05
+expect default_step(CardFile { ..postcard, ribs: "0.635 mm" }.card()) == 0.0005
 
 test "the default step slips by at least a column across the card" {
   // The card has 471 columns, so 0.05 would slip by 0.59 of one.
-  expect default_step(two_pose_card("100", "40 lpi", 120)) == 0.1
-  expect default_step(two_pose_card("100", "0.635 mm", 120)) == 0.002
+  coarse = CardFile { ..red_and_green, width: 100, dpi: 120 }
+  expect default_step(coarse.card()) == 0.1
+  expect default_step(CardFile { ..coarse, ribs: "0.635 mm" }.card()) == 0.002
 
   // A card of 3 columns counts as 100, or the bands would go below zero.
-  expect default_step(two_pose_card("0.635", "40 lpi", 120)) == 0.5
+  expect default_step(CardFile { ..coarse, width: 0.635 }.card()) == 0.5
 }
 
 test "the labels step either way from the card's spacing" {
-  expect Calibration(postcard(), 5, 0.05).bands.map(band => band.label)
+  expect Calibration(postcard.card(), 5, 0.05).bands.map(band => band.label)
     == ["39.90", "39.95", "40.00", "40.05", "40.10"]
-  expect Calibration(postcard("0.635 mm"), 2, 0.1).bands.map(band => band.label)
-    == ["0.535", "0.635"]
+  in_mm = CardFile { ..postcard, ribs: "0.635 mm" }
+  expect Calibration(in_mm.card(), 2, 0.1).bands.map(band => band.label) == ["0.535", "0.635"]
 }
 
 test "a band repeats at its own spacing, through the middle of the sheet" {
-  sheet = Calibration(postcard(), 3, 10)
+  sheet = Calibration(postcard.card(), 3, 10)
   around_middle = initials(sheet.band_row(2)[sheet.middle - 24..sheet.middle + 24])
   expect around_middle == "wwwwwwkkkkkk".repeat(4)
 }
 
 // 7.5 columns of white leave half of the eighth, which sRGB writes as 188.
 test "a column that's half white is gray, on both sides of the middle" {
-  sheet = Calibration(postcard(), 1, 1)
+  sheet = Calibration(postcard.card(), 1, 1)
   rib = List.filled(7, 255) + [188] + List.filled(7, 0)
   expect sheet.band_row(0)[sheet.middle - 15..sheet.middle + 15].map(dot => Int(dot.red))
     == rib + rib
 }
 
 test "bands that can't be printed are refused" {
-  expect Calibration(postcard(), 11, 8) fails StepTooLarge {}
-  expect Calibration(postcard("200 lpi"), 3, 101) fails Refusal {
+  expect Calibration(postcard.card(), 11, 8) fails StepTooLarge {}
+  expect Calibration(CardFile { ..postcard, ribs: "200 lpi" }.card(), 3, 101) fails Refusal {
     holds: Holds { by_pose: [1, 1], .. },
     most_poses: 1,
     ..,
@@ -76,7 +71,7 @@ fn unevenness(sheet: Calibration, band: Int, rig: Rig, eye: Eye) -> Int {
 }
 
 test "only the band that's labeled with the plastic's spacing looks even" {
-  card = postcard()
+  card = postcard.card()
   sheet = Calibration(card, 5, 0.1)
   true_band = each(0..5)
   lpi = sheet.bands[true_band].label.to_float() else panic("a label is a number")
@@ -149,31 +144,32 @@ test "at the default step, the evenest band has the plastic's spacing" {
     ("0.635 mm", 1200),
     ("0.6173 mm", 300),
   )
-  expect_each_spacing_is_found(two_pose_card("100", ribs, dpi))
+  expect_each_spacing_is_found(CardFile { ..red_and_green, width: 100, ribs, dpi }.card())
 }
 
 test "a wide card can be measured from twice its width" {
-  expect_each_spacing_is_found(two_pose_card("200", "40 lpi", 360))
+  expect_each_spacing_is_found(CardFile { ..red_and_green, width: 200, dpi: 360 }.card())
 }
 
 test "a wide card can be measured from as near as its width" {
-  expect_each_spacing_is_found(two_pose_card("400", "40 lpi", 360))
+  expect_each_spacing_is_found(CardFile { ..red_and_green, width: 400, dpi: 360 }.card())
 }
 
 test "two passes find plastic that's beyond a wide card's default bands" {
   set_time_limit(120s)
   truth = each("39.82", "40.15", "40.23")
-  card = two_pose_card("300", "40 lpi", 720)
+  card = CardFile { ..red_and_green, width: 300, dpi: 720 }.card()
   plastic = card.other_plastic(Exact.read(truth) else panic("that's a number"))
   step = coarser_step(card, 11, default_step(card)) else panic("the bands span 0.25%")
   rough = evenest_label(card, Calibration(card, 11, step), plastic)
 
-  nearer = two_pose_card("300", "{rough} lpi", 720)
+  nearer = CardFile { ..red_and_green, width: 300, ribs: "{rough} lpi", dpi: 720 }.card()
   expect evenest_label(nearer, Calibration(nearer, 11, default_step(nearer)), plastic) == truth
 }
 
 test "a card that's an inch wide can be measured" {
-  expect_each_spacing_is_found(two_pose_card("25.4", each("40 lpi", "0.635 mm"), each(120, 600)))
+  (ribs, dpi) = (each("40 lpi", "0.635 mm"), each(120, 600))
+  expect_each_spacing_is_found(CardFile { ..red_and_green, width: 25.4, ribs, dpi }.card())
 }
 
 type Readable = Int where 25 <= it <= 200
@@ -188,7 +184,8 @@ test "the finest step with no warning finds the plastic's band, or one beside it
   tenths_of_step: Tenths?,
 ) {
   set_time_limit(120s)
-  card = two_pose_card("{width}", if is_lpi { "40 lpi" } else { "0.635 mm" }, dpi)
+  ribs = if is_lpi { "40 lpi" } else { "0.635 mm" }
+  card = CardFile { ..red_and_green, width: F64(width), ribs, dpi }.card()
   some(:fine_step(step)) = warning_for(card, 5, 0.000001) else {
     expect columns_across(card) < 100
     return
@@ -203,7 +200,7 @@ test "the finest step with no warning finds the plastic's band, or one beside it
 type Resolution = Int where 130 <= it <= 2400
 
 test "the labels fit beside the narrowest card" (dpi: Resolution) {
-  card = Card.read(traffic_light.replace("25.4", "0.635").replace("600", "{dpi}"))
+  card = CardFile { ..traffic_light, width: 0.635, dpi }.card()
   sheet = Calibration(card, 11, default_step(card))
   expect sheet.row(3 * sheet.scale)[..sheet.margin].has(color.black)
   expect sheet.row(sheet.height() - 1)[sheet.margin..].any(dot => dot.light().green < 0.5)
@@ -211,7 +208,7 @@ test "the labels fit beside the narrowest card" (dpi: Resolution) {
 
 // Returns the resolution that a sheet's refusal asks for, or none if the sheet can be printed.
 fn advised_dpi(ribs: Str, dpi: Int, count: BandCount, step: Amount) -> Int? {
-  card = two_pose_card("10", ribs, dpi)
+  card = CardFile { ..red_and_green, width: 10, ribs, dpi }.card()
   _ = Calibration(card, count, step) catch Refusal(refusal) {
     return refusal.explanation().words().filter_map(word => word.to_int()).last()
   }
@@ -235,18 +232,21 @@ test "a refusal asks for the lowest resolution that prints the sheet" (count: Fe
 
 test "exactly at a limit there's no warning" {
   // A rib has 2.3 columns at 92 dpi.
-  expect warning_for(two_pose_card("100", each("40 lpi", "0.635 mm"), 92), 2, 0.5) is none
-  expect warning_for(two_pose_card("100", each("40.000001 lpi", "0.634999 mm"), 92), 2, 0.5)
-    == :coarse_printer
+  coarse = CardFile { ..red_and_green, width: 100, ribs: each("40 lpi", "0.635 mm"), dpi: 92 }
+  too_coarse = CardFile { ..coarse, ribs: each("40.000001 lpi", "0.634999 mm") }
+  expect warning_for(coarse.card(), 2, 0.5) is none
+  expect warning_for(too_coarse.card(), 2, 0.5) == :coarse_printer
 
   // These 40 ribs have 100 columns, and then 99.999998.
-  expect warning_for(two_pose_card("25.5", "40 lpi", 100), 2, 0.4) is none
-  expect warning_for(two_pose_card("25.5", "40.000001 lpi", 100), 2, 0.5) == :narrow_card
-  expect warning_for(two_pose_card("25.5", "40 lpi", 100), 2, 0.399999) == :fine_step(0.4)
+  narrow = CardFile { ..red_and_green, width: 25.5, dpi: 100 }
+  too_narrow = CardFile { ..narrow, ribs: "40.000001 lpi" }
+  expect warning_for(narrow.card(), 2, 0.4) is none
+  expect warning_for(too_narrow.card(), 2, 0.5) == :narrow_card
+  expect warning_for(narrow.card(), 2, 0.399999) == :fine_step(0.4)
 
   // A step has to slip 0.08 of a rib across these 200 ribs, and these 40 count as 100.
-  for (width, least) in [("127", Exact.units(16_000)), ("25.4", Exact.units(32_000))] {
-    card = two_pose_card(width, "40 lpi", 2400)
+  for (width, least) in [(127.0, Exact.units(16_000)), (25.4, Exact.units(32_000))] {
+    card = CardFile { ..red_and_green, width, dpi: 2400 }.card()
     expect warning_for(card, 2, least) is none
     expect warning_for(card, 2, least - 0.000001) == :fine_step(least)
   }
@@ -254,18 +254,18 @@ test "exactly at a limit there's no warning" {
 
 test "only the first warning that applies is given, and none for one band" {
   (width, dpi, warning) = each(
-    ("4", 90, Warning.coarse_printer),
-    ("4", 600, Warning.narrow_card),
-    ("100", 600, Warning.fine_step(0.020383)),
+    (4.0, 90, Warning.coarse_printer),
+    (4.0, 600, Warning.narrow_card),
+    (100.0, 600, Warning.fine_step(0.020383)),
   )
-  card = two_pose_card(width, "40 lpi", dpi)
+  card = CardFile { ..red_and_green, width, dpi }.card()
   expect warning_for(card, 2, 0.000001) == warning
   expect warning_for(card, 1, 0.000001) is none
 }
 
 // The default step is nearest to the limit just before it goes up from 2 to 5.
 test "the default step isn't too fine where it's the finest for its card" {
-  card = two_pose_card(each("101.6", "102.235"), "40 lpi", 10_000)
+  card = CardFile { ..red_and_green, width: each(101.6, 102.235), dpi: 10_000 }.card()
   expect default_step(card) == if card.ribs == 160 { 0.05 } else { 0.02 }
   expect warning_for(card, 11, default_step(card)) is none
 }
@@ -283,7 +283,7 @@ test "the advised step is the least that meets both limits, and the default is n
     ("40.{extra.zero_pad(6)} lpi", 40_000_000 + extra, 1_000_000, 40_000_000 + extra),
     ("0.6{extra.zero_pad(5)} mm", 600_000 + extra, 600_000 + extra, 25_400_000),
   )
-  card = two_pose_card("{width}", ribs, dpi)
+  card = CardFile { ..red_and_green, width: F64(width), ribs, dpi }.card()
   columns = card.ribs * dpi * over / under
   warning = warning_for(card, 3, 0.000001)
   if columns < 100 {

@@ -38,6 +38,12 @@ pub const traffic_light = CardFile {
   drawing: lights(["pose red", "pose green", "pose blue"]),
 }
 
+// The same card with only two poses.
+pub const red_and_green = CardFile {
+  ..traffic_light,
+  drawing: lights(["pose red", "pose green", "layer blue"]),
+}
+
 // Returns three drawings that begin with these lines, and are plain red, green and blue.
 pub fn lights(headings: [Text; 3]) -> Text {
   """

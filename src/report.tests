@@ -1,8 +1,13 @@
-import ./samples { traffic_light, with_holds }
+import ./card_files { CardFile, traffic_light }
 
 fn impression_of(card: Card, eye: Eye, tilt: Tilt) -> Impression {
   owners = card.strips.assign(card.ribs)
   impression(Rig(card, card.ribs, owners.size, card.plastic), owners, card.poses.size, eye, tilt)
+}
+
+// The poses are empty, and their names count from 0.
+fn numbered_poses(count: Int, prefix: Str = "") -> Text {
+  List.filled_by(count, pose => "pose {prefix}{pose}\n").join("")
 }
 
 type PoseTotal = Int where 2 <= it <= 12
@@ -14,9 +19,9 @@ test "tilting from left to right plays the poses in order" (
   extra: Hundredths,
   holds: [ShortHold; 12],
 ) {
-  var text = traffic_light.cut_text("pose").0.replace("40 lpi", "40.{extra} lpi")
-  for pose in 0..poses { text += "pose {pose}\n" }
-  card = Card.read(each(text, with_holds(text.replace("600 dpi", "2400 dpi"), holds)))
+  plain = CardFile { ..traffic_light, ribs: "40.{extra} lpi", drawing: numbered_poses(poses) }
+  held = List.filled_by(poses, pose => "pose {pose} hold {holds[pose]}\n").join("")
+  card = each(plain, CardFile { ..plain, dpi: 2400, drawing: held }).card()
   tilts = tilts_for_poses(card)
   for pose in 0..poses {
     if pose > 0 { expect tilts[pose - 1] < tilts[pose] }
@@ -26,12 +31,12 @@ test "tilting from left to right plays the poses in order" (
 }
 
 test "the poses repeat when the card is tilted past the last" {
-  card = Card.read(traffic_light)
+  card = traffic_light.card()
   expect impression_of(card, :left, 33).pose == 0
 }
 
 test "on the way from one pose to the next, an eye sees half of each" {
-  card = Card.read(traffic_light)
+  card = traffic_light.card()
   from = tilts_for_poses(card)[0]
   span = tilts_for_poses(card)[1] - from
   ghosts =
@@ -40,15 +45,15 @@ test "on the way from one pose to the next, an eye sees half of each" {
 }
 
 test "a lens that's out of focus makes ghosts" {
-  expect impression_of(Card.read(traffic_light), :left, 4.5).ghosts < 0.01
+  expect impression_of(traffic_light.card(), :left, 4.5).ghosts < 0.01
 
   // Halfway to the focus, the beam is half a rib wide, and a third of it misses the strip.
-  thin = Card.read(traffic_light.replace("radius 0.5 thickness 1.35", "radius 2 thickness 2.786"))
+  thin = CardFile { ..traffic_light, lens: "radius 2 thickness 2.786 index 1.56" }.card()
   expect (impression_of(thin, :left, 4.5).ghosts - 1.0 / 3).abs() < 0.02
 }
 
 test "an eye may see nothing but paper" {
-  card = Card.read(traffic_light.replace("25.4", "0.7"))
+  card = CardFile { ..traffic_light, width: 0.7 }.card()
   expect impression_of(card, :right, 50) == Impression { pose: none, ghosts: 1 }
 }
 
@@ -62,15 +67,15 @@ test "the report only leaves out a pose if no tilt nearby shows it" (
 ) {
   set_time_limit(120s)
   radius = 0.33 + F64(flatter) / 500
-  var text = """
-    size 6 1
-    ribs 40.{extra else 0} lpi
-    printer 1200 dpi
-    lens radius {radius} thickness {radius * (2.3 + F64(thicker) / 200)} index 1.56
+  card = CardFile {
+    width: 6,
+    height: 1,
+    ribs: "40.{extra else 0} lpi",
+    dpi: 1200,
+    lens: "radius {radius} thickness {radius * (2.3 + F64(thicker) / 200)} index 1.56",
+    drawing: numbered_poses(2 * poses),
+  }.card()
 
-    """
-  for pose in 0..2 * poses { text += "pose {pose}\n" }
-  card = Card.read(text)
   for pose, row in report(card).text.lines().last_items(2 * poses) {
     [label, seen, ..] = row.words().list() else panic("a row has a tilt and a pose")
     if seen == "{pose}" { continue }
@@ -87,7 +92,7 @@ fn row_showing(pose: Int?, tilt: Tilt) -> Row {
 
 // Takes the left eye's pose and the tilt for each of the traffic light's rows.
 fn warning_for(poses: [Int?], tilts: [Tilt]) -> Text? {
-  lens_warning(Card.read(traffic_light), List.filled_by(3, at => row_showing(poses[at], tilts[at])))
+  lens_warning(traffic_light.card(), List.filled_by(3, at => row_showing(poses[at], tilts[at])))
 }
 
 const out_of_turn = "the lens doesn't show these poses in turn: "
@@ -107,15 +112,15 @@ test "the warning is what a reader would make of the printed table" (
   is_one_rib: Bool,
 ) {
   set_time_limit(120s)
-  var text = """
-    size {if is_one_rib { 0.7 } else { 3.0 }} 1
-    ribs 40 lpi
-    printer 1440 dpi
-    lens radius {0.33 + F64(flatter) / 500} thickness {0.4 + F64(thicker) / 100} index 1.56
+  file = CardFile {
+    width: if is_one_rib { 0.7 } else { 3.0 },
+    height: 1,
+    dpi: 1440,
+    lens: "radius {0.33 + F64(flatter) / 500} thickness {0.4 + F64(thicker) / 100} index 1.56",
+    drawing: numbered_poses(poses, prefix: "p"),
+  }
 
-    """
-  for pose in 0..poses { text += "pose p{pose}\n" }
-  job = report(Card.read(text))
+  job = report(file.card())
   var names = List<Text>(), above = -F64.infinity()
   for pose, row in job.text.lines().last_items(poses) {
     [label, seen, ..] = row.words().list() else panic("a row has a tilt and a pose")
