@@ -59,3 +59,13 @@ pub fn lights(headings: [Text; 3]) -> Text {
 pub fn held_lights(red: Int, green: Int, blue: Int) -> Text {
   lights(["pose red hold {red}", "pose green hold {green}", "pose blue hold {blue}"])
 }
+
+// Returns the lines for empty poses that are named from p1 up.
+pub fn empty_poses(count: Int) -> Text {
+  List.filled_by(count, pose => "pose p{pose + 1}\n").join("")
+}
+
+pub const inch_card = CardFile { width: 25.4, height: 25.4, dpi: 254, drawing: empty_poses(3) }
+
+// Two empty poses on a strip that's as wide as a postcard. It's low, so that it's quick to print.
+pub const low_card = CardFile { width: 100, height: 5, dpi: 600, drawing: empty_poses(2) }

@@ -1,24 +1,35 @@
 // A slow model of a saved sheet under the plastic. It shares no optics with the program.
+import ./card_files { CardFile }
 import ./color { Light }
 import ./pictures { Picture }
 
+pub const card = card_whose_poses_begin(["pose one", "pose two", "pose three"])
+
+pub const held_card =
+  card_whose_poses_begin(["pose one hold 2", "pose two hold 1", "pose three hold 4"])
+
 // Its lens is well out of focus, so that every view has ghosts. No two quarters of it are alike.
-pub const card = """
-  size 24 12
-  ribs 2 mm
-  printer 130 dpi
-  lens radius 2 thickness 4 index 1.5
-  viewer distance 100 eyes 20
-  pose one
-    rect #ff0000 0 0 24 12
-    rect #000000 0 0 7 6
-  pose two
-    rect #00ff00 0 0 24 6
-    rect #804000 15 6 9 6
-  pose three
-    rect #0000ff 0 3 24 9
-    rect #ffff00 10 0 3 12
-  """
+fn card_whose_poses_begin(headings: [Text; 3]) -> CardFile {
+  CardFile {
+    width: 24,
+    height: 12,
+    ribs: "2 mm",
+    dpi: 130,
+    lens: "radius 2 thickness 4 index 1.5",
+    viewer: "distance 100 eyes 20",
+    drawing: """
+      {headings[0]}
+        rect #ff0000 0 0 24 12
+        rect #000000 0 0 7 6
+      {headings[1]}
+        rect #00ff00 0 0 24 6
+        rect #804000 15 6 9 6
+      {headings[2]}
+        rect #0000ff 0 3 24 9
+        rect #ffff00 10 0 3 12
+      """,
+  }
+}
 
 const printed_rib = 2.0
 const dot = 25.4 / 130

@@ -1,4 +1,5 @@
 // A slow model of the print, for a card that's drawn so that every dot's color can be foretold.
+import ./card_files { CardFile }
 import ./color { Pixel }
 
 // A card that's two dots high. Each pose has its own red, and a green mark that fills one rib. On
@@ -31,28 +32,29 @@ fn MarkedCard.marked_rib(self, pose: Int, row: Int) -> Int {
   if row == 0 { @ribs() - 1 - pose } else { pose }
 }
 
-pub fn MarkedCard.file(self, dpi: Int, distance: Int = 2000) -> Text {
+pub fn MarkedCard.file(self, dpi: Int, distance: Int = 2000) -> CardFile {
   width = F64(@width_tenths) / 10
   rib = F64(@rib_width().0) / F64(@rib_width().1)
   row_height = 25.0 / F64(dpi)
-  var file = """
-    size {width} {(2 * row_height).to_fixed(6)}
-    ribs {(F64(@millionths) / 1e6).to_fixed(6)} {if @is_lpi { "lpi" } else { "mm" }}
-    printer {dpi} dpi
-    lens radius {rib} thickness {3 * rib} index 1.5
-    viewer distance {distance} eyes 63
-
-    """
+  var drawing = ""
   for pose, hold in @holds() {
     ending = if @poses is :held(_) { " hold {hold}" } else { "" }
-    file += "pose {pose}{ending}\nrect #{(20 * pose).hex(2)}0000 0 0 2000 2000\n"
+    drawing += "pose {pose}{ending}\nrect #{(20 * pose).hex(2)}0000 0 0 2000 2000\n"
     for row in 0..2 {
       left = width / 2 + (F64(@marked_rib(pose, row)) - F64(@ribs()) / 2) * rib
-      file += "rect #{(20 * pose).hex(2)}ff00 {left} {F64(row) * row_height} {rib} {row_height}\n"
+      drawing += "rect #{(20 * pose).hex(2)}ff00 {left} {F64(row) * row_height} {rib} {row_height}\n"
     }
   }
 
-  file
+  CardFile {
+    width,
+    height: 2 * row_height,
+    ribs: "{(F64(@millionths) / 1e6).to_fixed(6)} {if @is_lpi { "lpi" } else { "mm" }}",
+    dpi,
+    lens: "radius {rib} thickness {3 * rib} index 1.5",
+    viewer: "distance {distance} eyes 63",
+    drawing,
+  }
 }
 
 // The model walks along the row, and moves to the next strip whenever a dot's center passes an

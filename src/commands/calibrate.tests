@@ -1,8 +1,9 @@
 // The saved calibration sheet, and what's said about it.
 import server/scenarios { CommandResult, read_file, run_command, write_file }
+import /src/card_files { CardFile, empty_poses, low_card, red_and_green, traffic_light }
 import /src/optics_model { expect_preview_of }
 import /src/pictures { Picture }
-import /src/samples { card_with, initials, traffic_light }
+import /src/samples { initials }
 import ./runner { answer_to, picture_from, rejection, saved_picture_starts_with, with_cards }
 
 test "the calibration sheet takes a step and a number of bands" with scenarios {
@@ -15,10 +16,10 @@ test "the calibration sheet takes a step and a number of bands" with scenarios {
 }
 
 test "a card that's too coarse for a band leaves an earlier picture alone" with scenarios {
+  card = CardFile { ..traffic_light, dpi: 120 }
   with_cards(() => {
-    write_file("card", traffic_light.replace("600 dpi", "120 dpi"))
     write_file("out", "an earlier picture")
-    expect run_command("calibrate card -o out --bands 3 --step 21") == CommandResult {
+    expect answer_to(card, "calibrate card -o out --bands 3 --step 21").result == CommandResult {
       exit_code: 1,
       stderr: "ribbed: refused: at 120 dpi, a rib of 61 lpi has room for 1 pose, and not 2. "
         + "That takes 122 dpi or more\n",
@@ -29,9 +30,9 @@ test "a card that's too coarse for a band leaves an earlier picture alone" with 
 }
 
 test "a refused calibration sheet names the printer that all of its bands need" with scenarios {
+  card = CardFile { ..red_and_green, dpi: 80 }
   with_cards(() => {
-    write_file("card", traffic_light.replace("600", "80").replace("pose blue", "layer blue"))
-    expect run_command("calibrate card -o out") == CommandResult {
+    expect answer_to(card, "calibrate card -o out").result == CommandResult {
       exit_code: 1,
       stderr: "ribbed: refused: at 80 dpi, a rib of 42.5 lpi has room for 1 pose, and not 2. "
         + "That takes 85 dpi or more\n",
@@ -40,7 +41,7 @@ test "a refused calibration sheet names the printer that all of its bands need" 
 }
 
 // Returns what `calibrate` says after the size to print at, which is a warning, a hint or nothing.
-fn advice_for(card: Str, options: Str) -> Text {
+fn advice_for(card: CardFile, options: Str) -> Text {
   result = answer_to(card, "calibrate card -o out {options}".trim()).result
   expect result.exit_code == 0 and result.stdout == "" and saved_picture_starts_with("P6\n")
   (first_line, rest) = result.stderr.cut('\n')
@@ -48,22 +49,22 @@ fn advice_for(card: Str, options: Str) -> Text {
 }
 
 test "a sheet that's too fine to read is saved with a warning" with scenarios {
-  in_mm = card_with(poses: 2, dpi: 500, width: "25.4").replace("40 lpi", "0.635 mm")
+  in_mm = CardFile { ..low_card, width: 25.4, ribs: "0.635 mm", dpi: 500 }
   too_fine = "the step is too fine to tell neighboring bands apart"
   (card, options, warning) = each(
     (
-      card_with(poses: 2, dpi: 90),
+      CardFile { ..low_card, dpi: 90 },
       "--step 0.000001",
       "the printer is too coarse to tell neighboring bands apart",
     ),
     (
-      card_with(poses: 2, dpi: 600, width: "4"),
+      CardFile { ..low_card, width: 4 },
       "",
       "the card is too narrow to tell neighboring bands apart",
     ),
-    (card_with(poses: 2, dpi: 600), "--step 0.016985", "{too_fine}; use 0.020383 or more"),
+    (low_card, "--step 0.016985", "{too_fine}; use 0.020383 or more"),
     (
-      card_with(poses: 2, dpi: 1200, width: "200"),
+      CardFile { ..low_card, width: 200, dpi: 1200 },
       "--step 0.010191",
       "{too_fine}; use 0.010192 or more",
     ),
@@ -75,7 +76,7 @@ test "a sheet that's too fine to read is saved with a warning" with scenarios {
 }
 
 test "a step that would read the wrong band on a fine printer draws a warning" with scenarios {
-  card = card_with(poses: 2, dpi: 2400).replace("100 5", "100 70") + "viewer distance 400 eyes 1"
+  card = CardFile { ..low_card, height: 70, dpi: 2400, viewer: "distance 400 eyes 1" }
   with_cards(() => {
     expect advice_for(card, "--bands 3 --step 0.005 --through 40")
       == "ribbed: warning: the step is too fine to tell neighboring bands apart; use 0.020383 or more\n"
@@ -84,26 +85,30 @@ test "a step that would read the wrong band on a fine printer draws a warning" w
 
 test "a step that slips exactly one column draws no warning" with scenarios {
   with_cards(() => {
-    expect advice_for(card_with(poses: 2, dpi: 400, width: "25.4"), "--bands 3 --step 0.1")
+    expect advice_for(CardFile { ..low_card, width: 25.4, dpi: 400 }, "--bands 3 --step 0.1")
       == "out: if every band has bars, try --step 0.5 first\n"
   })
 }
 
 test "a wide card's sheet says what to try if every band has bars" with scenarios {
   (dpi, coarse_step) = each((720, "0.05"), (300, "0.1"))
+  card = CardFile { width: 300, height: 200, dpi, drawing: empty_poses(2) }
   with_cards(() => {
-    write_file("card", card_with(poses: 2, dpi).replace("100 5", "300 200"))
-    result = run_command("calibrate card -o s.ppm")
+    result = answer_to(card, "calibrate card -o s.ppm").result
     expect result.exit_code == 0 and result.stderr.starts_with("s.ppm: print its")
     expect result.stderr.lines()[1..].join("\n")
       == "s.ppm: if every band has bars, try --step {coarse_step} first"
   })
 }
 
-// It has 104 ribs and 982 columns.
-fn poster(ribs: Str) -> Text {
-  card = card_with(poses: 1, dpi: 100, width: "250", thickness: 4).replace("0.42", "1.5")
-  card.replace("40 lpi", ribs)
+// It has 104 ribs and 982 columns, both at this spacing and at 10.58 lpi.
+const poster = CardFile {
+  width: 250,
+  height: 5,
+  ribs: "2.4 mm",
+  dpi: 100,
+  lens: "radius 1.5 thickness 4 index 1.56",
+  drawing: empty_poses(1),
 }
 
 test "a sheet gets a coarser step exactly when it has no warning and spans under 1%"
@@ -116,7 +121,7 @@ test "a sheet gets a coarser step exactly when it has no warning and spans under
   units = each(widest + 1, widest, widest - 1, finest, finest - 1)
   step = F64(units) / 1e6
   with_cards(() => {
-    advice = advice_for(poster(ribs), "--bands {bands} --step {step}")
+    advice = advice_for(CardFile { ..poster, ribs }, "--bands {bands} --step {step}")
     if bands == 1 or units >= widest {
       expect advice == ""
     } else if units < finest {
@@ -130,7 +135,7 @@ test "a sheet gets a coarser step exactly when it has no warning and spans under
 
 test "a sheet that's seen through plastic gets the same advice" with scenarios {
   with_cards(() => {
-    expect advice_for(poster("2.4 mm"), "--bands 2 --step 0.02 --through 2.5")
+    expect advice_for(poster, "--bands 2 --step 0.02 --through 2.5")
       == "out: if every band has bars, try --step 0.1 first\n"
   })
 }
@@ -171,7 +176,7 @@ test "in the saved view, only the plastic's band is even for both eyes" with sce
   )
   band = each(0..3)
   with_cards(() => {
-    card = traffic_light.replace("25.4", "100").replace("40 lpi", ribs)
+    card = CardFile { ..traffic_light, width: 100, ribs }
     seen = picture_from(card, "calibrate", "--bands 3 --step {step} --through {spacings[band]}")
     left = even_bands(seen.view(is_right_eye: false), 3)
     right = even_bands(seen.view(is_right_eye: true), 3)
@@ -223,8 +228,7 @@ fn label_of(sheet: Picture, band: Int) -> Text {
 
 test "each saved band repeats at the spacing that's written beside it" with scenarios {
   with_cards(() => {
-    card =
-      traffic_light.replace("25.4", "400").replace("40 lpi", "41.237 lpi").replace("600", "200")
+    card = CardFile { ..traffic_light, width: 400, ribs: "41.237 lpi", dpi: 200 }
     sheet = picture_from(card, "calibrate", "--bands 3 --step 8.269")
     for band, lpi in [32.968, 41.237, 49.506] {
       expect label_of(sheet, band) == labels[band]

@@ -1,14 +1,27 @@
 // What holds do, and don't do, to the answers of several commands.
-import server/scenarios
-import /src/samples { card_with, inch_card, traffic_light, with_holds }
+import server/scenarios { run_command, write_file }
+import /src/card_files { CardFile, held_lights, inch_card, low_card, traffic_light }
 import ./runner { answer_to, plan_for, with_cards }
 
 test "a hold that's pasted with no-break spaces is a hold" with scenarios {
-  plain = card_with(poses: 2, dpi: 600)
-  pasted = plain.replace("size ", "size\u{a0}") + "\u{a0}\u{3000}pose p3\u{a0}hold\u{202f}2\n"
-  card = each(plain + "pose p3\u{a0}hold\u{a0}2\n", pasted)
+  plain = CardFile { ..low_card, drawing: "pose p1\npose p2\npose p3 hold 2\n" }
+  (size_line, pose_line) = each(
+    ("size 100 5", "pose p3\u{a0}hold\u{a0}2"),
+    ("size\u{a0}100 5", "\u{a0}\u{3000}pose p3\u{a0}hold\u{202f}2"),
+  )
+  pasted = """
+    {size_line}
+    ribs 40 lpi
+    lens radius 0.42 thickness 1.07 index 1.56
+    printer 600 dpi
+    pose p1
+    pose p2
+    {pose_line}
+
+    """
   with_cards(() => {
-    expect answer_to(card, "report card") == answer_to(plain + "pose p3 hold 2\n", "report card")
+    write_file("pasted", pasted)
+    expect run_command("report pasted") == answer_to(plain, "report card").result
   })
 }
 
@@ -22,22 +35,22 @@ test "only the holds' proportions show in any answer" with scenarios {
     "rays card -o out",
     "impose card --paper 46x23 -o out",
   )
-  card = traffic_light.replace("25.4", "5").replace("600 dpi", "{each(119, 120, 180, 243)} dpi")
+  card = CardFile { ..traffic_light, width: 5, dpi: each(119, 120, 180, 243) }
   with_cards(() => {
     for hold in [2, 7, 100] {
-      expect answer_to(with_holds(card, [hold, hold, hold]), command) == answer_to(card, command)
+      expect answer_to(CardFile { ..card, drawing: held_lights(hold, hold, hold) }, command)
+        == answer_to(card, command)
     }
 
-    expect answer_to(with_holds(card, [69, 46, 92]), command)
-      == answer_to(with_holds(card, [3, 2, 4]), command)
+    expect answer_to(CardFile { ..card, drawing: held_lights(69, 46, 92) }, command)
+      == answer_to(CardFile { ..card, drawing: held_lights(3, 2, 4) }, command)
   })
 }
 
 test "holds change neither the calibration sheet nor the paper's plan" with scenarios {
   with_cards(() => {
-    card = inch_card().replace("p1", "p1 hold 2").replace("p2", "p2 hold 1")
-    expect answer_to(card, "calibrate card -o out")
-      == answer_to(inch_card(), "calibrate card -o out")
+    card = CardFile { ..inch_card, drawing: "pose p1 hold 2\npose p2 hold 1\npose p3\n" }
+    expect answer_to(card, "calibrate card -o out") == answer_to(inch_card, "calibrate card -o out")
     expect plan_for(card, "--paper 90x50") == """
       Paper    900 x 500 dots at 254 dpi
       Copies   2, 2 across and 1 down

@@ -1,15 +1,21 @@
 // The plan for the paper, and the saved paper.
-import server/scenarios { CommandResult, read_file_bytes, run_command, write_file }
-import /src/card { Card }
+import server/scenarios { CommandResult, read_file_bytes, run_command }
+import /src/card_files { CardFile, empty_poses, inch_card }
 import /src/paper_model { PaperModel }
 import /src/print_model { MarkedCard }
 import /src/rig { Rig }
-import /src/samples { card_with, inch_card }
-import ./runner { picture_from, plan_for, saved_picture_starts_with, with_cards }
+import ./runner { answer_to, picture_from, plan_for, saved_picture_starts_with, with_cards }
 
 test "the plan says where each acrobat goes" with scenarios {
-  card = card_with(poses: 8, dpi: 1200).replace("100 5", "100 70").replace("40 lpi", "40.05 lpi")
-    + "viewer distance 600 eyes 63"
+  card = CardFile {
+    width: 100,
+    height: 70,
+    ribs: "40.05 lpi",
+    dpi: 1200,
+    viewer: "distance 600 eyes 63",
+    drawing: empty_poses(8),
+  }
+
   with_cards(() => {
     expect plan_for(card, "--paper 287x200") == """
       Paper    13559 x 9448 dots at 1200 dpi
@@ -29,15 +35,16 @@ test "the plan says where each acrobat goes" with scenarios {
 }
 
 test "the paper may be wider than the viewer's distance, and have no bleed" with scenarios {
-  settings = """
-    size 148 105
-    ribs 1.27 mm
-    lens radius 0.9 thickness 2.4 index 1.57
-    printer 720 dpi
-    viewer distance 300 eyes 63
+  card = CardFile {
+    width: 148,
+    height: 105,
+    ribs: "1.27 mm",
+    dpi: 720,
+    lens: "radius 0.9 thickness 2.4 index 1.57",
+    viewer: "distance 300 eyes 63",
+    drawing: empty_poses(12),
+  }
 
-    """
-  card = settings + List.filled_by(12, pose => "pose p{pose + 1}\n").join("")
   with_cards(() => {
     expect plan_for(card, "--paper 500x240 --bleed 0") == """
       Paper    14173 x 6803 dots at 720 dpi
@@ -51,14 +58,14 @@ test "the paper may be wider than the viewer's distance, and have no bleed" with
 
 test "a copy can fill the frame exactly, and half a dot goes right and down" with scenarios {
   with_cards(() => {
-    expect plan_for(inch_card(), "--paper 45.4x45.4") == """
+    expect plan_for(inch_card, "--paper 45.4x45.4") == """
       Paper    454 x 454 dots at 254 dpi
       Copies   1, 1 across and 1 down
       Columns  100-353
       Rows     100-353
 
       """
-    expect plan_for(inch_card(), "--paper 45.5x81.1") == """
+    expect plan_for(inch_card, "--paper 45.5x81.1") == """
       Paper    455 x 811 dots at 254 dpi
       Copies   2, 1 across and 2 down
       Columns  101-354
@@ -72,8 +79,7 @@ test "paper with no room for a copy is refused" with scenarios {
   paper = each("45.399999x200", "200x45.399999", "0.000001x0.000001")
   saving = each("", " -o out")
   with_cards(() => {
-    write_file("card", inch_card())
-    expect run_command("impose card --paper {paper}{saving}") == CommandResult {
+    expect answer_to(inch_card, "impose card --paper {paper}{saving}").result == CommandResult {
       exit_code: 1,
       stderr: "ribbed: refused: the paper has no room for a copy. That takes 46x46 or more\n",
     }
@@ -104,8 +110,7 @@ test "a missing or bad paper, or a bad bleed, is a mistake" with scenarios {
 
 test "the paper is saved with its size, and no plan" with scenarios {
   with_cards(() => {
-    write_file("card", inch_card())
-    expect run_command("impose card --paper 90x50.05 --bleed 1.5 -o out")
+    expect answer_to(inch_card, "impose card --paper 90x50.05 --bleed 1.5 -o out").result
       == CommandResult { stderr: "out: print its 900 x 500 dots at 254 dpi, with no scaling\n" }
     expect saved_picture_starts_with("P6\n900 500\n")
   })
@@ -114,7 +119,7 @@ test "the paper is saved with its size, and no plan" with scenarios {
 fn expect_marked_paper(card: MarkedCard, dpi: Int, paper: Str, bleed_tenths: Int) {
   file = card.file(dpi, distance: 130)
   options = "--paper {paper} --bleed {F64(bleed_tenths) / 10}"
-  parsed = Card.read(file)
+  parsed = file.card()
   previewed = Rig(parsed, parsed.ribs, columns: 0, parsed.plastic)
   model = PaperModel {
     print: picture_from(file, "print"),

@@ -1,13 +1,14 @@
 // No picture is saved over a card. The redirections are tried by test/card_is_kept.sh.
 import server/scenarios { CommandResult, read_file, run_command, write_file }
-import /src/samples { card_with, spaces, traffic_light }
-import ./runner { Answer, Saver, answer_to, rejection, with_cards }
+import /src/card_files { CardFile, empty_poses, traffic_light }
+import /src/samples { spaces }
+import ./runner { Answer, Saver, answer_to, coarse_card, rejection, with_cards }
 
 test "the card file isn't overwritten" (saver: Saver) with scenarios {
   with_cards(() => {
     expect run_command("{saver.command} card -o ./card")
       == rejection("the output would overwrite the card file")
-    expect read_file("card") == traffic_light
+    expect read_file("card") == traffic_light.text()
   })
 }
 
@@ -16,7 +17,7 @@ const other_card_is_kept = rejection("the output would overwrite a card file")
 test "another card isn't overwritten" with scenarios {
   with_cards(() => {
     expect run_command("print card -o coarse") == other_card_is_kept
-    expect read_file("coarse") == traffic_light.replace("600 dpi", "100 dpi")
+    expect read_file("coarse") == coarse_card.text()
   })
 }
 
@@ -56,7 +57,7 @@ fn StoredLine.bytes(self) -> List<u8> {
   concat([bytes, if @is_crlf { "\r\n" } else { "\n" }])
 }
 
-fn tiny_card() -> Text { card_with(poses: 1, dpi: 100).replace("100 5", "2 1") }
+const tiny_card = CardFile { width: 2, height: 1, dpi: 100, drawing: empty_poses(1) }
 
 test "-o keeps any file with a ribs line, unless it's a picture, and replaces any other" (
   saver: Saver,
@@ -70,7 +71,7 @@ test "-o keeps any file with a ribs line, unless it's a picture, and replaces an
   command = "{saver.command} card -o out" + if saver == :preview { " --size 16" } else { "" }
   with_cards(() => {
     write_file("out", stored)
-    Answer { result, saved } = answer_to(tiny_card(), command)
+    Answer { result, saved } = answer_to(tiny_card, command)
     if not opening.is_picture and lines.any(stored_line => stored_line.line.is_ribs) {
       expect result == other_card_is_kept and saved == stored
     } else {
@@ -84,9 +85,9 @@ test "a card is known by its ribs line, whatever white space that has" with scen
   indent = " ".repeat(each(0, 4088, 4095))
   with_cards(() => {
     write_file("out", "{indent}{space}ribs{space}40{space}lpi")
-    expect answer_to(tiny_card(), "print card -o out").result == other_card_is_kept
+    expect answer_to(tiny_card, "print card -o out").result == other_card_is_kept
     write_file("out", "{indent}spare{space}ribs 40 lpi")
-    expect answer_to(tiny_card(), "print card -o out").result.exit_code == 0
+    expect answer_to(tiny_card, "print card -o out").result.exit_code == 0
   })
 }
 

@@ -1,7 +1,8 @@
 // The saved preview.
 import server/scenarios { CommandResult, read_file_bytes, run_command }
+import /src/card_files { CardFile, acrobat_lens, held_lights, traffic_light }
 import /src/optics_model { expect_preview_of }
-import /src/samples { initials, traffic_light, with_holds }
+import /src/samples { initials }
 import ./runner { picture_from, rejection, saved_picture_starts_with, with_cards }
 
 test "the preview has a tilt for each pose, unless some are chosen" with scenarios {
@@ -30,7 +31,7 @@ test "the saved preview plays the poses in order" with scenarios {
 
 test "with holds too, the preview is drawn at the report's tilts" with scenarios {
   with_cards(() => {
-    card = with_holds(traffic_light, [1, 1, 2]).replace("0.5 thickness 1.35", "0.42 thickness 1.07")
+    card = CardFile { ..traffic_light, lens: acrobat_lens, drawing: held_lights(1, 1, 2) }
     expect picture_from(card, "preview", "--size 100")
       == picture_from(card, "preview", "--size 100 --tilt -15.3 --tilt -2.1 --tilt 17.7")
   })
@@ -39,7 +40,7 @@ test "with holds too, the preview is drawn at the report's tilts" with scenarios
 test "the saved preview shows what the plastic does to the saved print" with scenarios {
   tilt = each(-60.0, -23.0, 0.0, 9.5, 41.0)
   through = each(none, 1.9, 2.3)
-  card = each(optics_model.card, with_holds(optics_model.card, [2, 1, 4]))
+  card = each(optics_model.card, optics_model.held_card)
   with_cards(() => {
     print = picture_from(card, "print")
     plastic = if through is some(spacing) { "--through {spacing}" } else { "" }
@@ -51,7 +52,13 @@ test "the saved preview shows what the plastic does to the saved print" with sce
 test "stripes that are finer than the preview's pixels blend into an even gray" with scenarios {
   with_cards(() => {
     stripes = List.filled_by(60, at => "rect #000000 0 {F64(at) * 0.508} 31 0.254\n").join("")
-    card = traffic_light.cut_text("rect").0.replace("25.4 2.54", "30.48 30.48") + stripes
+    card = CardFile {
+      ..traffic_light,
+      width: 30.48,
+      height: 30.48,
+      drawing: "pose red\n" + stripes,
+    }
+
     view = picture_from(card, "preview", "--size 20 --tilt 0").view(is_right_eye: false)
 
     // sRGB writes half of white's light as 188.

@@ -1,8 +1,8 @@
 // The saved print, dot by dot.
-import server/scenarios { CommandResult, read_file_bytes, run_command, write_file }
+import server/scenarios { CommandResult, read_file_bytes, run_command }
+import /src/card_files { CardFile }
 import /src/holds { Hold }
 import /src/print_model { MarkedCard, Poses }
-import /src/samples { card_with, with_holds }
 import ./runner { answer_to, picture_from, with_cards }
 
 test "the print is saved with its size" with scenarios {
@@ -87,10 +87,10 @@ test "every dot of a print with holds is right" (
 }
 
 test "a fine printer has room for the longest hold" with scenarios {
+  drawing = "pose p1 hold 1\npose p2 hold 100\n"
+  card = CardFile { width: 25.4, height: 0.254, dpi: 4800, drawing }
   with_cards(() => {
-    card = card_with(poses: 2, dpi: 4800).replace("100 5", "25.4 0.254")
-    write_file("card", with_holds(card, [1, 100]))
-    expect run_command("print card -o out")
+    expect answer_to(card, "print card -o out").result
       == CommandResult { stderr: "out: print its 4800 x 48 dots at 4800 dpi, with no scaling\n" }
   })
 }

@@ -1,7 +1,7 @@
 // What the report says, and when it warns.
-import server/scenarios { CommandResult, run_command, write_file }
-import /src/samples { card_with, traffic_light, with_holds }
-import ./runner { with_cards }
+import server/scenarios { CommandResult, run_command }
+import /src/card_files { CardFile, acrobat_lens, empty_poses, low_card, traffic_light }
+import ./runner { answer_to, with_cards }
 
 test "the report describes the job" with scenarios {
   with_cards(() => {
@@ -23,21 +23,20 @@ test "the report describes the job" with scenarios {
 }
 
 test "the report shows all twelve poses under the example's lens" with scenarios {
+  names = List.filled_by(12, pose => "pose_{pose + 1}")
+  drawing = names.map(name => "pose {name}\n").join("")
+  card = CardFile { ..traffic_light, lens: acrobat_lens, drawing }
   with_cards(() => {
-    names = List.filled_by(12, pose => "pose_{pose + 1}")
-    settings = traffic_light.cut_text("pose").0.replace("0.5 thickness 1.35", "0.42 thickness 1.07")
-    write_file("card", settings + names.map(name => "pose {name}\n").join(""))
-    report = run_command("report card").stdout
+    report = answer_to(card, "report card").result.stdout
     expect report.lines().last_items(12).map(row => Text(row.words().list()[1])) == names
   })
 }
 
 test "a lens that shows every pose draws no warning, and #red can name a color" with scenarios {
-  plain = card_with(poses: 3, dpi: 600)
-  card = each(plain, with_holds(plain, [2, 2, 2]))
+  poses = each(empty_poses(3), "pose p1 hold 2\npose p2 hold 2\npose p3 hold 2\n")
+  card = CardFile { ..low_card, drawing: poses + "color #red #ff0000\nrect #red 0 0 10 1\n" }
   with_cards(() => {
-    write_file("card", card + "color #red #ff0000\nrect #red 0 0 10 1\n")
-    expect run_command("report card") == CommandResult {
+    expect answer_to(card, "report card").result == CommandResult {
       stdout: """
         Ribs     157 at 40 lpi, each over 15.0000 columns
         Poses    3, each with 5.00 columns to a rib
@@ -55,9 +54,9 @@ test "a lens that shows every pose draws no warning, and #red can name a color" 
 }
 
 test "the report gives a pose that lingers one row, at the middle of its strip" with scenarios {
+  card = CardFile { ..low_card, drawing: "pose p1\npose p2\npose p3 hold 2\n" }
   with_cards(() => {
-    write_file("card", card_with(poses: 2, dpi: 600) + "pose p3 hold 2\n")
-    expect run_command("report card") == CommandResult {
+    expect answer_to(card, "report card").result == CommandResult {
       stdout: """
         Ribs     157 at 40 lpi, each over 15.0000 columns
         Poses    3, with 3.75 to 7.50 columns to a rib
@@ -75,12 +74,10 @@ test "the report gives a pose that lingers one row, at the middle of its strip" 
 }
 
 test "the report finds the narrowest and widest strips among several" with scenarios {
+  drawing = "pose p1 hold 5\npose p2 hold 2\npose hold hold 3\npose p4 hold 7\n"
+  card = CardFile { ..low_card, dpi: 1200, drawing }
   with_cards(() => {
-    write_file(
-      "card",
-      with_holds(card_with(poses: 4, dpi: 1200), [5, 2, 3, 7]).replace("p3", "hold"),
-    )
-    expect run_command("report card") == CommandResult {
+    expect answer_to(card, "report card").result == CommandResult {
       stdout: """
         Ribs     157 at 40 lpi, each over 30.0000 columns
         Poses    4, with 3.53 to 12.35 columns to a rib
@@ -99,10 +96,10 @@ test "the report finds the narrowest and widest strips among several" with scena
 }
 
 test "a pose that uses another doesn't get its hold" with scenarios {
+  drawing = "pose p1 hold 3\nrect #ff0000 0 0 10 1\npose p2\nuse p1 at 20 0\n"
+  card = CardFile { ..low_card, dpi: 720, drawing }
   with_cards(() => {
-    poses = "pose p1 hold 3\nrect #ff0000 0 0 10 1\npose p2\nuse p1 at 20 0\n"
-    write_file("card", card_with(poses: 0, dpi: 720) + poses)
-    expect run_command("report card") == CommandResult {
+    expect answer_to(card, "report card").result == CommandResult {
       stdout: """
         Ribs     157 at 40 lpi, each over 18.0000 columns
         Poses    2, with 4.50 to 13.50 columns to a rib
@@ -118,11 +115,17 @@ test "a pose that uses another doesn't get its hold" with scenarios {
   })
 }
 
+const blurred = CardFile {
+  ..low_card,
+  dpi: 1440,
+  lens: "radius 0.42 thickness 0.7 index 1.56",
+  drawing: empty_poses(12),
+}
+
 test "the report warns of a lens that can't show the poses in turn" with scenarios {
   set_time_limit(120s)
   with_cards(() => {
-    write_file("card", card_with(poses: 12, dpi: 1440, thickness: 0.7))
-    expect run_command("report card") == CommandResult {
+    expect answer_to(blurred, "report card").result == CommandResult {
       stdout: """
         Ribs     157 at 40 lpi, each over 36.0000 columns
         Poses    12, each with 3.00 columns to a rib
@@ -151,10 +154,10 @@ test "the report warns of a lens that can't show the poses in turn" with scenari
 
 test "no other command warns of the lens" with scenarios {
   command = each("print", "preview --size 16", "calibrate --bands 2", "rays")
+  card = CardFile { ..blurred, width: 3 }
   with_cards(() => {
-    write_file("card", card_with(poses: 12, dpi: 1440, width: "3", thickness: 0.7))
-    expect run_command("report card").stderr.contains("warning")
-    result = run_command("{command} card -o out")
+    expect answer_to(card, "report card").result.stderr.contains("warning")
+    result = answer_to(card, "{command} card -o out").result
     expect result.exit_code == 0 and not result.stderr.contains("warning")
   })
 }

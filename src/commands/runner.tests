@@ -1,19 +1,15 @@
 // Runs the real main on a simulated machine, for the tests of each command.
 import server/scenarios { CommandResult, main_host, read_file_bytes, run_command, write_file }
+import /src/card_files { CardFile, traffic_light }
 import /src/main
 import /src/pictures { Picture }
-import /src/samples { traffic_light }
 
-// Starts a machine that has the traffic light as `card`, and two cards that can't be used.
+pub const coarse_card = CardFile { ..traffic_light, dpi: 100 }
+
+// Starts a machine that has the traffic light in the file `card`, and the coarse one in `coarse`.
 pub fn with_cards(scene: fn()) {
-  coarse = traffic_light.replace("600 dpi", "100 dpi")
-  typo = traffic_light.replace("lpi", "lip")
-  scenarios.run(
-    main.main,
-    autostart: false,
-    files: [("card", traffic_light), ("coarse", coarse), ("typo", typo)],
-    scene,
-  )
+  (card, coarse) = (traffic_light.text(), coarse_card.text())
+  scenarios.run(main.main, autostart: false, files: [("card", card), ("coarse", coarse)], scene)
 }
 
 // What any command says of `coarse`.
@@ -40,18 +36,18 @@ pub table Saver | command: Str {
 pub data Answer { result: CommandResult, saved: List<u8>? }
 
 // Writes a card to the file `card`, and runs a command line.
-pub fn answer_to(card: Str, command: Str) -> Answer {
-  write_file("card", card)
+pub fn answer_to(card: CardFile, command: Str) -> Answer {
+  write_file("card", card.text())
   Answer { result: run_command(command), saved: read_file_bytes("out") }
 }
 
-pub fn picture_from(card: Str, command: Str, options: Str = "") -> Picture {
+pub fn picture_from(card: CardFile, command: Str, options: Str = "") -> Picture {
   answer = answer_to(card, "{command} card -o out {options}".trim())
   expect answer.result.exit_code == 0
   Picture.read(answer.saved else panic("it was saved"))
 }
 
-pub fn plan_for(card: Str, options: Str) -> Text {
+pub fn plan_for(card: CardFile, options: Str) -> Text {
   before = file_names()
   result = answer_to(card, "impose card {options}").result
   expect result.exit_code == 0 and result.stderr == "" and file_names() == before

@@ -4,7 +4,7 @@ import unix { SignalKind }
 import server/scenarios {
   CommandResult, check_all_or_nothing, main_host, read_file, run_command, start_command, write_file,
 }
-import /src/samples { traffic_light }
+import /src/card_files { CardFile, traffic_light }
 import ./runner { Saver, file_names, with_cards }
 
 test "a picture that can't be saved is reported" with scenarios {
@@ -20,7 +20,7 @@ test "whatever fails, there's a whole print or none" with scenarios {
 
 test "whatever fails, an earlier picture is kept or replaced whole" with scenarios {
   with_cards(() => {
-    write_file("card", traffic_light.replace("600 dpi", "120 dpi").replace("25.4", "2"))
+    write_file("card", CardFile { ..traffic_light, width: 2, dpi: 120 }.text())
     write_file("out", "an earlier picture")
     check_all_or_nothing(
       each(
