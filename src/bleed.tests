@@ -1,5 +1,5 @@
 import ./card_files { CardFile, traffic_light }
-import ./samples { initials }
+import ./pictures { initials }
 
 // The print is 20 of these pairs of ribs.
 test "ribs of three and a half columns go on unbroken, on every side" {

@@ -1,6 +1,6 @@
 import ./card { Card }
 import ./layout { Bleed, Paper }
-import ./samples { initials }
+import ./pictures { initials }
 
 // The card is two ribs wide, and a dot is just over a millimeter.
 fn sketch(rib: F64, bleed_mm: Bleed) -> Text {

@@ -1,8 +1,8 @@
 import ./card { Refusal }
 import ./card_files { CardFile, red_and_green, traffic_light }
 import ./lens { Plastic }
+import ./pictures { initials }
 import ./rig { Glimpse, Rig, rays_per_rib }
-import ./samples { initials }
 import ./viewer { Eye }
 
 const postcard = CardFile { ..traffic_light, width: 100 }

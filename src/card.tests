@@ -1,6 +1,5 @@
 import tasks
-import ./card_files { CardFile, held_lights, lights, traffic_light }
-import ./samples { spaces }
+import ./card_files { CardFile, held_lights, lights, spaces, traffic_light }
 
 fn problem_with(text: Str) -> Text {
   _ = Card.read(text) catch problem {

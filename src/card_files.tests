@@ -69,3 +69,7 @@ pub const inch_card = CardFile { width: 25.4, height: 25.4, dpi: 254, drawing: e
 
 // Two empty poses on a strip that's as wide as a postcard. It's low, so that it's quick to print.
 pub const low_card = CardFile { width: 100, height: 5, dpi: 600, drawing: empty_poses(2) }
+
+// Unicode's White_Space characters, apart from the line feed.
+pub const spaces = "\t\u{b}\u{c}\r \u{85}\u{a0}\u{1680}\u{2000}\u{2001}\u{2002}\u{2003}\u{2004}"
+  + "\u{2005}\u{2006}\u{2007}\u{2008}\u{2009}\u{200a}\u{2028}\u{2029}\u{202f}\u{205f}\u{3000}"

@@ -1,5 +1,5 @@
 import ./card_files { CardFile, held_lights, traffic_light }
-import ./samples { initials }
+import ./pictures { initials }
 
 fn sketch(file: CardFile, y: Int = 0) -> Text {
   card = file.card()

@@ -1,4 +1,4 @@
-// Reads back the PPM files that the commands save.
+// Reads back the PPM files that the commands save, and names their pixels.
 import ./color { Pixel }
 
 pub type Picture { pub readonly rows: List<List<Pixel>> }
@@ -38,4 +38,18 @@ pub fn Picture.from_middle(self, right: F64, down: F64) -> Pixel {
   x = (F64(@width()) / 2 + right).floor().to_int() else panic("that's a number")
   y = (F64(@height()) / 2 + down).floor().to_int() else panic("that's a number")
   @rows[y][x]
+}
+
+// Names each pixel by a letter, with k for black and ? for a mixture.
+pub fn initials(pixels: [Pixel]) -> Text {
+  letters = pixels.map(pixel => match (pixel.red, pixel.green, pixel.blue) {
+    (255, 0, 0) => "r"
+    (0, 255, 0) => "g"
+    (0, 0, 255) => "b"
+    (255, 255, 255) => "w"
+    (0, 0, 0) => "k"
+    else => "?"
+  })
+
+  letters.join("")
 }

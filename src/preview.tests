@@ -1,6 +1,6 @@
 import ./card_files { CardFile, traffic_light }
 import ./interlace { Print }
-import ./samples { initials }
+import ./pictures { initials }
 
 fn preview_of(file: CardFile, tilts: Tilts, size: ViewSize) -> Preview {
   card = file.card()

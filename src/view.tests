@@ -2,7 +2,7 @@ import ./card { Card }
 import ./card_files { CardFile, traffic_light }
 import ./interlace { Print }
 import ./lens { Plastic }
-import ./samples { initials }
+import ./pictures { initials }
 
 // Returns the rows of what an eye sees, in a frame that's 40 pixels wide.
 fn see(file: CardFile, eye: Eye, tilt: Tilt) -> List<List<Pixel>> {

@@ -2,8 +2,7 @@
 import server/scenarios { CommandResult, read_file, run_command, write_file }
 import /src/card_files { CardFile, empty_poses, low_card, red_and_green, traffic_light }
 import /src/optics_model { expect_preview_of }
-import /src/pictures { Picture }
-import /src/samples { initials }
+import /src/pictures { Picture, initials }
 import ./runner { answer_to, picture_from, rejection, saved_picture_starts_with, with_cards }
 
 test "the calibration sheet takes a step and a number of bands" with scenarios {

@@ -1,7 +1,6 @@
 // No picture is saved over a card. The redirections are tried by test/card_is_kept.sh.
 import server/scenarios { CommandResult, read_file, run_command, write_file }
-import /src/card_files { CardFile, empty_poses, traffic_light }
-import /src/samples { spaces }
+import /src/card_files { CardFile, empty_poses, spaces, traffic_light }
 import ./runner { Answer, Saver, answer_to, coarse_card, rejection, with_cards }
 
 test "the card file isn't overwritten" (saver: Saver) with scenarios {

@@ -2,7 +2,7 @@
 import server/scenarios { CommandResult, read_file_bytes, run_command }
 import /src/card_files { CardFile, acrobat_lens, held_lights, traffic_light }
 import /src/optics_model { expect_preview_of }
-import /src/samples { initials }
+import /src/pictures { initials }
 import ./runner { picture_from, rejection, saved_picture_starts_with, with_cards }
 
 test "the preview has a tilt for each pose, unless some are chosen" with scenarios {
