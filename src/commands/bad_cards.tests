@@ -42,7 +42,8 @@ test "a refused job writes nothing" (saver: Saver) with scenarios {
 }
 
 test "a hold that would crowd out another pose is refused" (saver: Saver) with scenarios {
-  card = CardFile { ..low_card, drawing: "pose p1 hold 1\npose p2 hold 15\n" }
+  drawing = each("pose p1 hold 1\npose p2 hold 15\n", "pose a\npose b hold 15\n")
+  card = CardFile { ..low_card, drawing }
   with_cards(() => {
     expect answer_to(card, "{saver.command} card -o out").result == CommandResult {
       exit_code: 1,

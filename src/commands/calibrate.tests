@@ -15,7 +15,10 @@ test "the calibration sheet takes a step and a number of bands" with scenarios {
 }
 
 test "a card that's too coarse for a band leaves an earlier picture alone" with scenarios {
-  card = CardFile { ..traffic_light, dpi: 120 }
+  card = each(
+    CardFile { ..traffic_light, dpi: 120 },
+    CardFile { ..low_card, dpi: 120, drawing: empty_poses(3) },
+  )
   with_cards(() => {
     write_file("out", "an earlier picture")
     expect answer_to(card, "calibrate card -o out --bands 3 --step 21").result == CommandResult {
@@ -97,6 +100,13 @@ test "a wide card's sheet says what to try if every band has bars" with scenario
     expect result.exit_code == 0 and result.stderr.starts_with("s.ppm: print its")
     expect result.stderr.lines()[1..].join("\n")
       == "s.ppm: if every band has bars, try --step {coarse_step} first"
+  })
+}
+
+test "the step to try is in the card's unit" with scenarios {
+  with_cards(() => {
+    expect advice_for(CardFile { ..low_card, ribs: "0.635 mm" }, "")
+      == "out: if every band has bars, try --step 0.0025 first\n"
   })
 }
 

@@ -1,6 +1,6 @@
 // No picture is saved over a card. The redirections are tried by test/card_is_kept.sh.
 import server/scenarios { CommandResult, read_file, run_command, write_file }
-import /src/card_files { CardFile, empty_poses, spaces, traffic_light }
+import /src/card_files { CardFile, empty_poses, low_card, spaces, traffic_light }
 import ./runner { Answer, Saver, answer_to, coarse_card, rejection, with_cards }
 
 test "the card file isn't overwritten" (saver: Saver) with scenarios {
@@ -11,12 +11,29 @@ test "the card file isn't overwritten" (saver: Saver) with scenarios {
   })
 }
 
+test "a whole paper of copies doesn't replace its card" with scenarios {
+  with_cards(() => {
+    expect answer_to(low_card, "impose card --paper 287x200 -o ./card").result
+      == rejection("the output would overwrite the card file")
+    expect read_file("card") == low_card.text()
+  })
+}
+
 const other_card_is_kept = rejection("the output would overwrite a card file")
 
 test "another card isn't overwritten" with scenarios {
   with_cards(() => {
     expect run_command("print card -o coarse") == other_card_is_kept
     expect read_file("coarse") == coarse_card.text()
+  })
+}
+
+test "a draft with only the start of a ribs line isn't overwritten" with scenarios {
+  draft = "\u{feff}\u{a0} ribs// not measured yet\r\n"
+  with_cards(() => {
+    write_file("draft", draft)
+    expect answer_to(low_card, "rays card -o draft").result == other_card_is_kept
+    expect read_file("draft") == draft
   })
 }
 

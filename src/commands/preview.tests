@@ -1,9 +1,11 @@
 // The saved preview.
 import server/scenarios { CommandResult, read_file_bytes, run_command }
-import /src/card_files { CardFile, acrobat_lens, held_lights, traffic_light }
+import /src/card_files { CardFile, acrobat_lens, held_lights, low_card, traffic_light }
 import /src/optics_model { expect_preview_of }
 import /src/pictures { initials }
-import ./runner { picture_from, rejection, saved_picture_starts_with, with_cards }
+import ./runner {
+  Answer, answer_to, picture_from, rejection, saved_picture_starts_with, with_cards,
+}
 
 test "the preview has a tilt for each pose, unless some are chosen" with scenarios {
   with_cards(() => {
@@ -77,5 +79,14 @@ test "either sheet can be seen through other plastic" with scenarios {
       == rejection("--through: 0.635 lpi isn't within a factor of 2 of the card's 40 lpi")
     expect run_command("{command} --through 21")
       == rejection("--through: at 21 lpi, the lens's radius is less than half a rib's width")
+  })
+}
+
+test "a preview through a spacing in the wrong unit is turned down" with scenarios {
+  with_cards(() => {
+    expect answer_to(low_card, "preview card -o out --through 0.635") == Answer {
+      result: rejection("--through: 0.635 lpi isn't within a factor of 2 of the card's 40 lpi"),
+      saved: none,
+    }
   })
 }

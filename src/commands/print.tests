@@ -21,6 +21,49 @@ test "the print is saved with its size" with scenarios {
   })
 }
 
+// Each of these grays is written as three of the same character.
+test "holds share out a rib of four and a half columns" with scenarios {
+  drawing = """
+    pose a
+      rect #414141 0 0 3 1
+    pose b
+      rect #424242 0 0 3 1
+    pose c hold 2
+      rect #434343 0 0 3 1
+    """
+  card = CardFile { width: 2.54, height: 0.1, dpi: 180, drawing }
+  with_cards(() => {
+    expect answer_to(card, "print card -o /dev/stdout").result == CommandResult {
+      stdout: "P6\n18 1\n255\nCCCCCCBBBAAACCCCCCCCCBBBAAACCCCCCBBBAAACCCCCCCCCBBBAAA",
+      stderr: "/dev/stdout: print its 18 x 1 dots at 180 dpi, with no scaling\n",
+    }
+  })
+}
+
+test "a layer is printed where it's turned, scaled and mirrored to" with scenarios {
+  card = CardFile {
+    width: 4,
+    height: 4,
+    ribs: "1 mm",
+    dpi: 26,
+    lens: "radius 1 thickness 3 index 1.5",
+    drawing: """
+      layer ell
+        rect #7a7a7a 0 0 1 0.5
+        rect #585858 0 0.5 0.5 0.75
+      pose a
+        rect #303030 0 0 4 4
+        use ell at 3.5 3 turn 90 scale 2 mirror
+      """,
+  }
+
+  rows = ["000000000000", "000000^^^^^^", "000XXXkkk^^^", "000XXXkkk^^^", "000000000000"]
+  with_cards(() => {
+    result = answer_to(card, "print card -o /dev/stdout").result
+    expect result.exit_code == 0 and result.stdout == "P6\n4 5\n255\n" + rows.join("")
+  })
+}
+
 fn expect_marked_print(card: MarkedCard, dpi: Int) {
   print = picture_from(card.file(dpi), "print")
   expect print.height() == 2
