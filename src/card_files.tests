@@ -38,7 +38,9 @@ pub const traffic_light = CardFile {
   drawing: lights(["pose red", "pose green", "pose blue"]),
 }
 
-// The same card with only two poses.
+pub const postcard = CardFile { ..traffic_light, width: 100 }
+
+// The traffic light with only two poses.
 pub const red_and_green = CardFile {
   ..traffic_light,
   drawing: lights(["pose red", "pose green", "layer blue"]),

@@ -3,7 +3,7 @@ import cli
 import file_details
 import io
 import system
-import ./calibration { BandCount, Calibration, StepTooLarge }
+import ./calibration { Calibration, StepTooLarge }
 import ./card { Card, Refusal }
 import ./diagram { diagram }
 import ./failure { bad_input, refuse, reject }
@@ -18,6 +18,7 @@ import ./raster
 import ./report { report, tilts_for_poses }
 import ./rig { Rig }
 import ./spacing { Amount }
+import ./steps { BandCount }
 import ./viewer { Tilt }
 import ./words { Mistake }
 
@@ -171,7 +172,7 @@ fn other_plastic(card: Card, amount: Amount) -> Plastic {
 
 fn calibrate(file: cli.File, options: CalibrateOptions) {
   card = read_card(file)
-  step = options.step else calibration.default_step(card)
+  step = options.step else steps.default_step(card)
   sheet = Calibration(card, options.bands, step) catch problem {
     fail match problem {
       Refusal(refusal) => refuse(refusal.explanation())
@@ -187,8 +188,8 @@ fn calibrate(file: cli.File, options: CalibrateOptions) {
     save_sheet(sheet, card, file, options.out)
   }
 
-  warn(calibration.warning_for(card, options.bands, step)?.explanation())
-  if calibration.coarser_step(card, options.bands, step) is some(coarser) {
+  warn(steps.warning_for(card, options.bands, step)?.explanation())
+  if steps.coarser_step(card, options.bands, step) is some(coarser) {
     shown = coarser.text().without_trailing_zeros()
     io.print_error("{options.out.text()}: if every band has bars, try --step {shown} first")
   }
