@@ -3,7 +3,7 @@ import ./card_files { CardFile, postcard, red_and_green, traffic_light }
 import ./lens { Plastic }
 import ./pictures { initials }
 import ./rig { Glimpse, Rig, rays_per_rib }
-import ./steps { coarser_step, columns_across, default_step, warning_for }
+import ./steps { advice_for, columns_across, default_step }
 import ./viewer { Eye }
 
 fn Calibration.band_row(self, band: Int) -> List<Pixel> {
@@ -146,7 +146,10 @@ test "two passes find plastic that's beyond a wide card's default bands" {
   truth = each("39.82", "40.15", "40.23")
   card = CardFile { ..red_and_green, width: 300, dpi: 720 }.card()
   plastic = card.other_plastic(Exact.read(truth) else panic("that's a number"))
-  step = coarser_step(card, 11, default_step(card)) else panic("the bands span 0.25%")
+  some(:narrow_span(step)) = advice_for(card, 11, default_step(card)) else {
+    panic("the bands span 0.25%")
+  }
+
   rough = evenest_label(card, Calibration(card, 11, step), plastic)
 
   nearer = CardFile { ..red_and_green, width: 300, ribs: "{rough} lpi", dpi: 720 }.card()
@@ -172,7 +175,7 @@ test "the finest step with no warning finds the plastic's band, or one beside it
   set_time_limit(120s)
   ribs = if is_lpi { "40 lpi" } else { "0.635 mm" }
   card = CardFile { ..red_and_green, width: F64(width), ribs, dpi }.card()
-  some(:fine_step(step)) = warning_for(card, 5, 0.000001) else {
+  some(:fine_step(step)) = advice_for(card, 5, 0.000001) else {
     expect columns_across(card) < 100
     return
   }

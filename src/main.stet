@@ -11,7 +11,7 @@ import ./imposition { Imposition }
 import ./interlace { Print }
 import ./layout { Bleed, Layout, Paper }
 import ./lens { Plastic }
-import ./output { print_text, save, save_sheet, warn }
+import ./output { comment_on, print_text, save, save_sheet, warn }
 import ./overwrite { standard_error, standard_output }
 import ./preview { Preview, ViewSize }
 import ./raster
@@ -141,7 +141,7 @@ fn run(command: Command) {
     :report(file) => {
       job = report(read_card(file))
       print_text(job.text)
-      warn(job.warning)
+      if job.warning is some(warning) { warn(warning) }
     }
     :print(file, options) => {
       card = read_card(file)
@@ -188,10 +188,12 @@ fn calibrate(file: cli.File, options: CalibrateOptions) {
     save_sheet(sheet, card, file, options.out)
   }
 
-  warn(steps.warning_for(card, options.bands, step)?.explanation())
-  if steps.coarser_step(card, options.bands, step) is some(coarser) {
-    shown = coarser.text().without_trailing_zeros()
-    io.print_error("{options.out.text()}: if every band has bars, try --step {shown} first")
+  if steps.advice_for(card, options.bands, step) is some(advice) {
+    if advice.is_warning() {
+      warn(advice.explanation())
+    } else {
+      comment_on(options.out, advice.explanation())
+    }
   }
 }
 

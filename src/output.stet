@@ -13,8 +13,9 @@ const time_to_clean_up = 5s
 // PPM has no place for a resolution, so the card maker has to be told how large to print it.
 pub fn save_sheet<R: Raster>(sheet: R, card: Card, card_file: cli.File, out: cli.File) {
   save(card_file, out, add => raster.write_ppm(sheet, add))
-  io.print_error(
-    "{out.text()}: print its {sheet.width()} x {sheet.height()} dots at {card.dpi} dpi, with no scaling"
+  comment_on(
+    out,
+    "print its {sheet.width()} x {sheet.height()} dots at {card.dpi} dpi, with no scaling",
   )
 }
 
@@ -48,6 +49,7 @@ pub fn print_text(text: Str) {
 }
 
 // A command calls this last, so that one that fails gives no warning.
-pub fn warn(warning: Text?) {
-  if warning is some(message) { io.print_error("ribbed: warning: {message}") }
-}
+pub fn warn(warning: Str) { io.print_error("ribbed: warning: {warning}") }
+
+// Says something about a picture that has been saved.
+pub fn comment_on(out: cli.File, comment: Str) { io.print_error("{out.text()}: {comment}") }

@@ -13,6 +13,11 @@ test "the default step slips by at least a column across the card" {
   expect default_step(CardFile { ..coarse, width: 0.635 }.card()) == 0.5
 }
 
+fn warning_for(card: Card, count: BandCount, step: Amount) -> Advice? {
+  advice = try advice_for(card, count, step)
+  if advice.is_warning() { advice } else { none }
+}
+
 test "exactly at a limit there's no warning" {
   // A rib has 2.3 columns at 92 dpi.
   coarse = CardFile { ..red_and_green, width: 100, ribs: each("40 lpi", "0.635 mm"), dpi: 92 }
@@ -37,9 +42,9 @@ test "exactly at a limit there's no warning" {
 
 test "only the first warning that applies is given, and none for one band" {
   (width, dpi, warning) = each(
-    (4.0, 90, Warning.coarse_printer),
-    (4.0, 600, Warning.narrow_card),
-    (100.0, 600, Warning.fine_step(0.020383)),
+    (4.0, 90, Advice.coarse_printer),
+    (4.0, 600, Advice.narrow_card),
+    (100.0, 600, Advice.fine_step(0.020383)),
   )
   card = CardFile { ..red_and_green, width, dpi }.card()
   expect warning_for(card, 2, 0.000001) == warning
