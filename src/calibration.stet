@@ -2,14 +2,13 @@
 //
 // Each band is half white and half black under every rib, at a slightly different spacing. Through
 // the plastic, the band that matches turns black all at once, and the others break into bars.
-import ./card { Card, strips_for }
+import ./card { Card, Refusal }
 import ./color { Pixel }
 import ./font
 import ./holds { Holds }
 import ./raster { Raster }
-import ./spacing { Amount, Exact, Spacing, Term }
+import ./spacing { Amount, Dpi, Exact, Pitch, Spacing, Term }
 import ./steps { BandCount }
-import ./strips { Strips }
 
 // The labels' dots are this large, and the rest of the layout is counted in those dots.
 const label_dot_mm: Exact = 0.6
@@ -17,9 +16,9 @@ const band_height = 13
 const band_gap = 2
 const label_padding = 3
 
-type Band { label: Text, strips: Strips }
+type Band { label: Text, pitch: Pitch }
   // Each half of a rib is at least a column wide, so no column has two edges in it.
-  claim @strips.holds.by_pose == [1, 1]
+  claim @pitch.columns >= 2 * @pitch.ribs
 
 // The labels are in a margin on the left, and the bands are about as wide as the card.
 pub type Calibration {
@@ -42,13 +41,12 @@ pub fn Calibration.new(card: Card, count: BandCount, step: Amount) -> Calibratio
 
   // A refusal has to be about the narrowest ribs, or the printer that it asks for wouldn't do.
   narrowest = spacings.min_by(band => band.millimeters()) else panic("a sheet has a band")
-  halves = Holds([1, 1])
-  _ = strips_for(narrowest, card.dpi, halves)
+  _ = band_pitch(narrowest, card.dpi)
 
   places = max(places_in(card.spacing.amount), places_in(step))
   bands = spacings.map(band => Band {
     label: spacing.to_float(band.amount).to_fixed(places),
-    strips: strips_for(band, card.dpi, halves),
+    pitch: band_pitch(band, card.dpi),
   })
 
   scale = spacing.dots_along(label_dot_mm, card.dpi)
@@ -57,6 +55,16 @@ pub fn Calibration.new(card: Card, count: BandCount, step: Amount) -> Calibratio
   half_ribs = (card.ribs + (margin * pitch.ribs).ceil_div(pitch.columns)).ceil_div(2)
   middle = half_ribs.mul_div(pitch.columns, pitch.ribs, :half_up) else panic("a sheet is small")
   Calibration { bands, scale, margin, middle, ribs: 2 * half_ribs }
+}
+
+// A band needs a column for each half of a rib, so it's refused as a card of two poses would be.
+fn band_pitch(spacing: Spacing, dpi: Dpi) -> Pitch {
+  claim if succeeds { result == spacing.pitch(dpi) }
+  claim fails == (spacing.pitch(dpi).columns < 2 * spacing.pitch(dpi).ribs)
+
+  pitch = spacing.pitch(dpi)
+  if pitch.columns < 2 * pitch.ribs { fail Refusal { spacing, dpi, holds: Holds([1, 1]) } }
+  pitch
 }
 
 fn places_in(amount: Amount) -> Int {
@@ -92,7 +100,7 @@ pub Calibration is Raster {
 // ribs are close to a whole number of columns would be printed just like its neighbors.
 fn Band.shade(self, from_middle: Int) -> Pixel {
   white = @white_parts(from_middle)
-  parts = 2 * @strips.pitch.ribs
+  parts = 2 * @pitch.ribs
   if white == 0 { return color.black }
   if white == parts { return color.white }
   color.gray(F64(white) / F64(parts))
@@ -105,13 +113,12 @@ fn Band.shade(self, from_middle: Int) -> Pixel {
 // wrong one slips both ways. The left half of each rib is white.
 fn Band.white_parts(self, from_middle: Int) -> Int {
   // However far it is from the middle, a column has just the white of the ideal band above it.
-  spec pitch = @strips.pitch
   claim result
-    == white_up_to(2 * (from_middle + 1) * pitch.ribs, pitch.columns)
-      - white_up_to(2 * from_middle * pitch.ribs, pitch.columns)
+    == white_up_to(2 * (from_middle + 1) * @pitch.ribs, @pitch.columns)
+      - white_up_to(2 * from_middle * @pitch.ribs, @pitch.columns)
 
-  half_rib = @strips.pitch.columns
-  parts = 2 * @strips.pitch.ribs
+  half_rib = @pitch.columns
+  parts = 2 * @pitch.ribs
   start = Int((i128(from_middle) * parts).floor_mod(2 * half_rib))
   if start < half_rib { min(half_rib - start, parts) } else { max(start + parts - 2 * half_rib, 0) }
 }

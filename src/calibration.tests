@@ -1,4 +1,3 @@
-import ./card { Refusal }
 import ./card_files { CardFile, postcard, red_and_green, traffic_light }
 import ./lens { Plastic }
 import ./pictures { initials }
@@ -33,11 +32,10 @@ test "a column that's half white is gray, on both sides of the middle" {
 
 test "bands that can't be printed are refused" {
   expect Calibration(postcard.card(), 11, 8) fails StepTooLarge {}
-  expect Calibration(CardFile { ..postcard, ribs: "200 lpi" }.card(), 3, 101) fails Refusal {
-    holds: Holds { by_pose: [1, 1], .. },
-    most_poses: 1,
-    ..,
-  }
+  fine = CardFile { ..postcard, ribs: "200 lpi" }.card()
+  expect Calibration(fine, 3, 101) fails Refusal(refusal)
+    and refusal.holds.by_pose == [1, 1]
+    and refusal.explanation().contains("has room for 1 pose, and not 2")
 }
 
 // Returns how far apart the brightest and darkest ribs of a band look.

@@ -28,13 +28,14 @@ pub type Card {
   claim @ribs >= 1 and @spacing.fits(@ribs, @width) and not @spacing.fits(@ribs + 1, @width)
 
 // The printer can't give each pose a column under every rib.
-pub data Refusal { spacing: Spacing, dpi: Dpi, holds: Holds, most_poses: Int }
+pub data Refusal { spacing: Spacing, dpi: Dpi, holds: Holds }
 
 pub fn Refusal.explanation(self) -> Text {
-  pitch = @spacing.pitch(1)
-  needed_dpi = (@holds.slots * pitch.ribs).ceil_div(@holds.shortest() * pitch.columns)
+  per_dpi = @spacing.pitch(1)
+  needed_dpi = (@holds.slots * per_dpi.ribs).ceil_div(@holds.shortest() * per_dpi.columns)
   shortage = if @holds.are_equal() {
-    "has room for {@most_poses.with_noun("pose", "poses")}, and not {@holds.by_pose.size}"
+    most_poses = @dpi * per_dpi.columns / per_dpi.ribs
+    "has room for {most_poses.with_noun("pose", "poses")}, and not {@holds.by_pose.size}"
   } else {
     (parts, whole) = @holds.share(@holds.shortest())
     "has under a column for its narrowest strip, which is {parts}/{whole} of it"
@@ -53,12 +54,10 @@ spec fn is_too_coarse(spacing: Spacing, dpi: Int, holds: [Hold]) -> Bool {
   }
 }
 
-pub fn strips_for(spacing: Spacing, dpi: Dpi, holds: Holds) -> Strips {
+fn strips_for(spacing: Spacing, dpi: Dpi, holds: Holds) -> Strips {
   claim fails == is_too_coarse(spacing, dpi, holds.by_pose)
 
-  Strips(spacing.pitch(dpi), holds) catch coarse {
-    fail Refusal { spacing, dpi, holds, most_poses: coarse.most_poses }
-  }
+  Strips(spacing.pitch(dpi), holds) catch _ { fail Refusal { spacing, dpi, holds } }
 }
 
 // The lines that a card file has at most one of.

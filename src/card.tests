@@ -1,5 +1,5 @@
 import tasks
-import ./card_files { CardFile, held_lights, lights, spaces, traffic_light }
+import ./card_files { CardFile, empty_poses, held_lights, lights, spaces, traffic_light }
 
 fn problem_with(text: Str) -> Text {
   _ = Card.read(text) catch problem {
@@ -41,6 +41,11 @@ test "a job is refused one dot short of a column for each pose" {
   expect problem_in(CardFile { ..traffic_light, ribs: "0.127 mm" }) == "no problem"
   expect problem_in(CardFile { ..traffic_light, ribs: "0.126999 mm" })
     .ends_with("That takes 601 dpi or more")
+}
+
+test "a rib of 7.999 columns has room for 7 poses" {
+  file = CardFile { ..traffic_light, ribs: "1000 lpi", dpi: 7999, drawing: empty_poses(8) }
+  expect problem_in(file).contains("has room for 7 poses, and not 8")
 }
 
 test "a job is refused one dot short of a column for its narrowest strip" {

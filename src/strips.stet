@@ -12,8 +12,8 @@ pub type Column = Int where -1_000_000_000 <= it <= 1_000_000_000
 
 pub data Owner { rib: Int, pose: Size }
 
-// A strip would be narrower than a column. With equal holds, a rib has room for `most_poses`.
-pub data TooCoarse { most_poses: Int }
+// A strip would be narrower than a column.
+pub data TooCoarse {}
 
 pub type Strips { pub readonly pitch: Pitch, pub readonly holds: Holds }
   // No strip is narrower than a column.
@@ -23,9 +23,7 @@ pub fn Strips.new(pitch: Pitch, holds: Holds) -> Strips {
   claim fails == any hold in holds.by_pose { hold * pitch.columns < holds.slots * pitch.ribs }
   claim if succeeds { result.pitch == pitch and result.holds == holds }
 
-  if i128(holds.shortest()) * pitch.columns < i128(holds.slots) * pitch.ribs {
-    fail TooCoarse { most_poses: pitch.columns / pitch.ribs }
-  }
+  if i128(holds.shortest()) * pitch.columns < i128(holds.slots) * pitch.ribs { fail TooCoarse {} }
 
   Strips { pitch, holds }
 }

@@ -19,13 +19,11 @@ expect poses_by_column(8, 1, [1, 1, 2], across: 2) == "2222110022221100"
 // The edge is at 4.5 columns, so the fifth goes to the right.
 expect poses_by_column(6, 1, [1, 3], across: 2) == "111100111100"
 
-expect Strips(Pitch { columns: 7999, ribs: 1000 }, Holds(List.filled(8, 1))) fails TooCoarse {
-  most_poses: 7,
-}
+expect Strips(Pitch { columns: 7999, ribs: 1000 }, Holds(List.filled(8, 1))) fails TooCoarse {}
 
 // It's the narrowest strip that needs a column, and not each slot.
 expect poses_by_column(5, 2, [2, 3], across: 2) == "10110"
-expect Strips(Pitch { columns: 2499, ribs: 1000 }, Holds([2, 3])) fails TooCoarse { .. }
+expect Strips(Pitch { columns: 2499, ribs: 1000 }, Holds([2, 3])) fails TooCoarse {}
 
 test "a fractional pitch hasn't drifted two meters on" {
   strips = Strips(Spacing { amount: 40.07, unit: :lpi }.pitch(600), Holds(List.filled(8, 1)))
