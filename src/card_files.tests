@@ -67,6 +67,11 @@ pub fn empty_poses(count: Int) -> Text {
   List.filled_by(count, pose => "pose p{pose + 1}\n").join("")
 }
 
+// The same, with names that count from 0 as the code does.
+pub fn numbered_poses(count: Int, prefix: Str = "") -> Text {
+  List.filled_by(count, pose => "pose {prefix}{pose}\n").join("")
+}
+
 pub const inch_card = CardFile { width: 25.4, height: 25.4, dpi: 254, drawing: empty_poses(3) }
 
 // Two empty poses on a strip that's as wide as a postcard. It's low, so that it's quick to print.

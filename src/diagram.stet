@@ -2,6 +2,7 @@
 // land on. It shows where a card's ghosts come from.
 import markup
 import ./card { Card }
+import ./laid_card { LaidCard }
 import ./rig { Rig }
 import ./strips { Owner }
 import ./viewer { Eye, Tilt }
@@ -26,8 +27,8 @@ fn Section.length(self, millimeters: F64) -> F64 { (millimeters * @scale).round_
 fn Section.bottom(self) -> F64 { @length(@rig.plastic.lens.thickness) }
 
 pub fn diagram(card: Card, tilt: Tilt) -> Text {
-  owners = card.strips.assign(card.ribs)
-  rig = Rig(card, card.ribs, owners.size, card.plastic)
+  laid = LaidCard(card)
+  rig = laid.rig
   rib = rig.ribs / 2
   rib_width = rig.plastic.rib_width
   section = Section {
@@ -44,7 +45,7 @@ pub fn diagram(card: Card, tilt: Tilt) -> Text {
     <svg xmlns="http://www.w3.org/2000/svg" viewBox="0 {-sky} {width} {height}" font-family="sans-serif" font-size="15">
     <rect y="{-sky}" width="{width}" height="{height}" fill="#14161f"/>
     {section.plastic()}
-    {section.strips(owners, card.poses.size)}
+    {section.strips(laid.owners, card.poses.size)}
     {rays}
     <rect y="{-sky}" width="{width}" height="38" fill="#14161f"/>
     <text x="12" y="{24 - sky}" fill="#e8e8ee">At a tilt of {viewer.tilt_label(tilt)}°, the rays of the <tspan fill="{ray_color(:left)}">left eye</tspan> and the <tspan fill="{ray_color(:right)}">right eye</tspan></text>

@@ -9,13 +9,14 @@ import ./diagram { diagram }
 import ./failure { bad_input, refuse, reject }
 import ./imposition { Imposition }
 import ./interlace { Print }
+import ./laid_card { LaidCard }
 import ./layout { Bleed, Layout, Paper }
 import ./lens { Plastic }
 import ./output { comment_on, print_text, save, save_sheet, warn }
 import ./overwrite { standard_error, standard_output }
 import ./preview { Preview, ViewSize }
 import ./raster
-import ./report { report, tilts_for_poses }
+import ./report { report }
 import ./rig { Rig }
 import ./spacing { Amount }
 import ./steps { BandCount }
@@ -159,7 +160,7 @@ fn run(command: Command) {
 
 fn preview_card(file: cli.File, options: PreviewOptions) {
   card = read_card(file)
-  tilts = if options.tilts.is_empty() { tilts_for_poses(card) } else { options.tilts }
+  tilts = if options.tilts.is_empty() { LaidCard(card).tilts_for_poses() } else { options.tilts }
   plastic = if options.through is some(amount) { other_plastic(card, amount) } else { card.plastic }
   print = Print(card)
   picture = Preview(print, Rig(card, card.ribs, print.width(), plastic), tilts, options.size)

@@ -1,10 +1,10 @@
 // Describes a job in words and numbers, with what each eye sees at each pose's tilt.
-import parallel
 import unicode
 import ./card { Card }
-import ./rig { Rig, angle_to, rays_per_rib }
-import ./strips { Owner, Strips }
-import ./viewer { Eye, Tilt, max_tilt }
+import ./laid_card { Impression, LaidCard }
+import ./rig { angle_to }
+import ./strips { Strips }
+import ./viewer { Tilt }
 
 pub data Report { text: Text, warning: Text? }
 
@@ -38,12 +38,11 @@ fn strip_widths(strips: Strips) -> Text {
 
 // Returns a row for each pose, in the card's order.
 fn trace_rows(card: Card) -> List<Row> {
-  owners = card.strips.assign(card.ribs)
-  rig = Rig(card, card.ribs, owners.size, card.plastic)
-  tilts_for_poses(card).map(tilt => Row {
+  laid = LaidCard(card)
+  laid.tilts_for_poses().map(tilt => Row {
     tilt,
-    left: impression(rig, owners, card.poses.size, :left, tilt),
-    right: impression(rig, owners, card.poses.size, :right, tilt),
+    left: laid.impression(:left, tilt),
+    right: laid.impression(:right, tilt),
   })
 }
 
@@ -76,55 +75,4 @@ fn lens_warning(card: Card, rows: [Row]) -> Text? {
 
   if names.is_empty() { return none }
   "the lens doesn't show these poses in turn: {names.join(", ")}"
-}
-
-const every_tilt: List<Tilt> =
-  List.filled_by(1201, tenths => (F64(tenths) / 10 - max_tilt).round_to(1))
-
-// Returns a tilt for each pose at which the left eye sees it, if there is one.
-//
-// Aiming through a crest usually does it. But a lens blurs, and a strip is rounded to whole
-// columns, so a pose that this misses gets its clearest tilt within half a rib of the aim.
-pub fn tilts_for_poses(card: Card) -> List<Tilt> {
-  owners = card.strips.assign(card.ribs)
-  rig = Rig(card, card.ribs, owners.size, card.plastic)
-  poses = card.poses.size
-  var sweep = List<(Tilt, Impression)>()  // It's slow to trace, so it waits for the first miss.
-  List.filled_by(poses, pose => {
-    aimed = aim_at(card, pose)
-    if impression(rig, owners, poses, :left, aimed).pose == pose { return aimed }
-    if sweep.is_empty() {
-      sweep = parallel.map(every_tilt, tilt => (tilt, impression(rig, owners, poses, :left, tilt)))
-    }
-
-    from = aim_at(card, pose, ribs_past: -0.5)
-    to = aim_at(card, pose, ribs_past: 0.5)
-    showing = sweep.filter(((tilt, seen)) => from <= tilt <= to and seen.pose == pose)
-    if showing.min_by(((_, seen)) => seen.ghosts) is some((clearest, _)) { clearest } else { aimed }
-  })
-}
-
-// Returns the tilt at which the left eye looks through a crest at the middle of a pose's strip, or
-// that far past it.
-fn aim_at(card: Card, pose: Int, ribs_past: F64 = 0) -> Tilt {
-  card.viewer.tilt_for(:left, angle_to(card, card.strips.holds.middle_of(pose) + ribs_past))
-}
-
-// The pose that an eye sees most of, if it sees any, and the fraction of its rays that land
-// anywhere else.
-data Impression { pose: Int?, ghosts: F64 }
-
-fn impression(rig: Rig, owners: [Owner], poses: Int, eye: Eye, tilt: Tilt) -> Impression {
-  var rays_by_pose = List.filled(poses, 0)
-  for rib in 0..rig.ribs {
-    for glimpse in rig.look(rib, eye, tilt) {
-      if glimpse.column is some(column) { rays_by_pose[owners[column].pose] += glimpse.rays }
-    }
-  }
-
-  most = rays_by_pose.max() else panic("a card has a pose")
-  Impression {
-    pose: if most > 0 { rays_by_pose.find(most) } else { none },
-    ghosts: 1 - F64(most) / F64(rig.ribs * rays_per_rib),
-  }
 }

@@ -1,62 +1,7 @@
-import ./card_files { CardFile, traffic_light }
-
-fn impression_of(card: Card, eye: Eye, tilt: Tilt) -> Impression {
-  owners = card.strips.assign(card.ribs)
-  impression(Rig(card, card.ribs, owners.size, card.plastic), owners, card.poses.size, eye, tilt)
-}
-
-// The poses are empty, and their names count from 0.
-fn numbered_poses(count: Int, prefix: Str = "") -> Text {
-  List.filled_by(count, pose => "pose {prefix}{pose}\n").join("")
-}
+import ./card_files { CardFile, numbered_poses, traffic_light }
 
 type PoseTotal = Int where 2 <= it <= 12
-type ShortHold = Int where 1 <= it <= 4
 type Hundredths = Int where 10 <= it <= 99
-
-test "tilting from left to right plays the poses in order" (
-  poses: PoseTotal,
-  extra: Hundredths,
-  holds: [ShortHold; 12],
-) {
-  plain = CardFile { ..traffic_light, ribs: "40.{extra} lpi", drawing: numbered_poses(poses) }
-  held = List.filled_by(poses, pose => "pose {pose} hold {holds[pose]}\n").join("")
-  card = each(plain, CardFile { ..plain, dpi: 2400, drawing: held }).card()
-  tilts = tilts_for_poses(card)
-  for pose in 0..poses {
-    if pose > 0 { expect tilts[pose - 1] < tilts[pose] }
-
-    expect impression_of(card, :left, tilts[pose]).pose == pose
-  }
-}
-
-test "the poses repeat when the card is tilted past the last" {
-  card = traffic_light.card()
-  expect impression_of(card, :left, 33).pose == 0
-}
-
-test "on the way from one pose to the next, an eye sees half of each" {
-  card = traffic_light.card()
-  from = tilts_for_poses(card)[0]
-  span = tilts_for_poses(card)[1] - from
-  ghosts =
-    List.filled_by(100, step => impression_of(card, :left, from + span * F64(step) / 100).ghosts)
-  expect 0.44 < (ghosts.max() else 0) < 0.52
-}
-
-test "a lens that's out of focus makes ghosts" {
-  expect impression_of(traffic_light.card(), :left, 4.5).ghosts < 0.01
-
-  // Halfway to the focus, the beam is half a rib wide, and a third of it misses the strip.
-  thin = CardFile { ..traffic_light, lens: "radius 2 thickness 2.786 index 1.56" }.card()
-  expect (impression_of(thin, :left, 4.5).ghosts - 1.0 / 3).abs() < 0.02
-}
-
-test "an eye may see nothing but paper" {
-  card = CardFile { ..traffic_light, width: 0.7 }.card()
-  expect impression_of(card, :right, 50) == Impression { pose: none, ghosts: 1 }
-}
-
 type Percent = Int where 0 <= it <= 100
 
 test "the report only leaves out a pose if no tilt nearby shows it" (
@@ -76,12 +21,13 @@ test "the report only leaves out a pose if no tilt nearby shows it" (
     drawing: numbered_poses(2 * poses),
   }.card()
 
+  laid = LaidCard(card)
   for pose, row in report(card).text.lines().last_items(2 * poses) {
     [label, seen, ..] = row.words().list() else panic("a row has a tilt and a pose")
     if seen == "{pose}" { continue }
     tilt = label.to_float() else panic("a tilt is a number")
     for halves in -12..=12 {
-      expect impression_of(card, :left, (tilt + F64(halves) / 2).round_to(1)).pose != pose
+      expect laid.impression(:left, (tilt + F64(halves) / 2).round_to(1)).pose != pose
     }
   }
 }
