@@ -3,7 +3,7 @@ import ./color { Pixel }
 import ./font
 import ./raster { Raster }
 import ./rig { Rig }
-import ./view { Frame, Scan, View, backdrop }
+import ./view { Viewport, Scan, View, backdrop }
 import ./viewer { Eye, Tilt }
 
 // Pixels on the longer side of each view.
@@ -17,26 +17,31 @@ const caption_color = Pixel { red: 220, green: 220, blue: 225 }
 
 data Panel { caption: Text, view: View }
 
-pub type Preview { scan: Scan, frame: Frame, panels: List<Panel>, panels_across: Int }
+pub type Preview { scan: Scan, viewport: Viewport, panels: List<Panel>, panels_across: Int }
 
 pub fn Preview.new<R: Raster>(sheet: R, rig: Rig, tilts: Tilts, size: ViewSize) -> Preview {
   height_mm = F64(sheet.height()) * rig.column_width
-  frame = Frame(rig, height_mm, tilts, size)
+  viewport = Viewport(rig, height_mm, tilts, size)
   var panels = List<Panel>()
   for tilt in tilts {
     for eye in Eye.all {
       caption = "{eye.initial} {viewer.tilt_label(tilt)}°"
-      panels.push(Panel { caption, view: View(rig, frame, eye, tilt) })
+      panels.push(Panel { caption, view: View(rig, viewport, eye, tilt) })
     }
   }
 
   pairs_across = max((tilts.size / 2).isqrt(), 1)
-  Preview { scan: Scan(sheet, height_mm, frame), frame, panels, panels_across: 2 * pairs_across }
+  Preview {
+    scan: Scan(sheet, height_mm, viewport),
+    viewport,
+    panels,
+    panels_across: 2 * pairs_across,
+  }
 }
 
-fn Preview.panel_width(self) -> Int { max(@frame.width, font.width("L +60.0°") * caption_scale) }
+fn Preview.panel_width(self) -> Int { max(@viewport.width, font.width("L +60.0°") * caption_scale) }
 
-fn Preview.panel_height(self) -> Int { caption_height + @frame.height }
+fn Preview.panel_height(self) -> Int { caption_height + @viewport.height }
 
 // The gap between two tilts is twice that between two eyes.
 fn Preview.panel_left(self, position: Int) -> Int {

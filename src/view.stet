@@ -14,11 +14,11 @@ pub const backdrop = Pixel { red: 38, green: 38, blue: 44 }
 const scan_rows_per_pixel = 3
 
 // The part of the screen that's drawn, in pixels.
-pub data Frame { width: Int, height: Int, pixel_mm: F64 }
+pub data Viewport { width: Int, height: Int, pixel_mm: F64 }
 
-// Returns a frame that holds the sheet at each of the tilts, and is `size` pixels on its longer
+// Returns a viewport that holds the sheet at each of the tilts, and is `size` pixels on its longer
 // side.
-pub fn Frame.new(rig: Rig, height_mm: F64, tilts: [Tilt], size: Int) -> Frame {
+pub fn Viewport.new(rig: Rig, height_mm: F64, tilts: [Tilt], size: Int) -> Viewport {
   var wide = rig.seen_width, high = height_mm
   for tilt in tilts {
     for edge in [-rig.seen_width / 2, rig.seen_width / 2] {
@@ -28,7 +28,7 @@ pub fn Frame.new(rig: Rig, height_mm: F64, tilts: [Tilt], size: Int) -> Frame {
   }
 
   pixel_mm = max(wide, high) / F64(size)
-  Frame {
+  Viewport {
     width: (wide / pixel_mm).ceil().to_int_clamped(1, size),
     height: (high / pixel_mm).ceil().to_int_clamped(1, size),
     pixel_mm,
@@ -60,11 +60,11 @@ fn for_each_piece(from: F64, to: F64, cells: Int, visit: fn(Int, F64, F64)) {
   }
 }
 
-// Every column of a sheet, with its rows blended into as many as a frame can show.
+// Every column of a sheet, with its rows blended into as many as a viewport can show.
 pub type Scan { rows: List<List<Pixel>>, height_mm: F64 }
 
-pub fn Scan.new<R: Raster>(sheet: R, height_mm: F64, frame: Frame) -> Scan {
-  count = min(sheet.height(), frame.height * scan_rows_per_pixel)
+pub fn Scan.new<R: Raster>(sheet: R, height_mm: F64, viewport: Viewport) -> Scan {
+  count = min(sheet.height(), viewport.height * scan_rows_per_pixel)
   depth = F64(sheet.height()) / F64(count)
   rows = parallel.filled_by(count, at => {
     var lights = List.filled(sheet.width(), color.darkness)
@@ -97,35 +97,39 @@ fn Scan.light(self, glimpses: [Glimpse], row: Int) -> Light {
 // eye can't make out detail within a rib, so each part has the light of the whole.
 data Sliver { rib: Int, width: F64, farness: F64 }
 
-pub type View { frame: Frame, glimpses_by_rib: List<List<Glimpse>>, columns: List<List<Sliver>> }
+pub type View {
+  viewport: Viewport,
+  glimpses_by_rib: List<List<Glimpse>>,
+  columns: List<List<Sliver>>,
+}
 
-pub fn View.new(rig: Rig, frame: Frame, eye: Eye, tilt: Tilt) -> View {
-  middle = F64(frame.width) / 2
+pub fn View.new(rig: Rig, viewport: Viewport, eye: Eye, tilt: Tilt) -> View {
+  middle = F64(viewport.width) / 2
   grooves = List.filled_by(rig.ribs + 1, rib => {
     x = F64(rib) * rig.plastic.rib_width - rig.middle()
     over_sheet = x.clamp(-rig.seen_width / 2, rig.seen_width / 2)
-    middle + to_screen(rig, over_sheet, eye, tilt) / frame.pixel_mm
+    middle + to_screen(rig, over_sheet, eye, tilt) / viewport.pixel_mm
   })
 
-  var columns = List.filled(frame.width, List<Sliver>())
+  var columns = List.filled(viewport.width, List<Sliver>())
   for rib in 0..rig.ribs {
-    for_each_piece(grooves[rib], grooves[rib + 1], frame.width, (column, from, to) => {
-      x = from_screen(rig, ((from + to) / 2 - middle) * frame.pixel_mm, eye, tilt)
+    for_each_piece(grooves[rib], grooves[rib + 1], viewport.width, (column, from, to) => {
+      x = from_screen(rig, ((from + to) / 2 - middle) * viewport.pixel_mm, eye, tilt)
       columns[column].push(Sliver { rib, width: to - from, farness: farness(rig, x, tilt) })
     })
   }
 
   glimpses_by_rib = parallel.filled_by(rig.ribs, rib => rig.look(rib, eye, tilt))
-  View { frame, glimpses_by_rib, columns }
+  View { viewport, glimpses_by_rib, columns }
 }
 
 pub fn View.row(self, scan: Scan, y: Int) -> List<Pixel> {
-  screen_y = (F64(y) - F64(@frame.height) / 2) * @frame.pixel_mm
+  screen_y = (F64(y) - F64(@viewport.height) / 2) * @viewport.pixel_mm
   @columns.map(slivers => {
     var total = color.darkness, uncovered = 1.0
     for sliver in slivers {
       top = scan.position(screen_y * sliver.farness)
-      bottom = scan.position((screen_y + @frame.pixel_mm) * sliver.farness)
+      bottom = scan.position((screen_y + @viewport.pixel_mm) * sliver.farness)
       for_each_piece(top, bottom, scan.rows.size, (row, from, to) => {
         share = sliver.width * (to - from) / (bottom - top)
         total.add(scan.light(@glimpses_by_rib[sliver.rib], row), share)

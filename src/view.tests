@@ -4,7 +4,7 @@ import ./interlace { Print }
 import ./lens { Plastic }
 import ./pictures { initials }
 
-// Returns the rows of what an eye sees, in a frame that's 40 pixels wide.
+// Returns the rows of what an eye sees, in a viewport that's 40 pixels wide.
 fn see(file: CardFile, eye: Eye, tilt: Tilt) -> List<List<Pixel>> {
   card = file.card()
   see_through(card, card.plastic, eye, tilt)
@@ -14,10 +14,10 @@ fn see_through(card: Card, plastic: Plastic, eye: Eye, tilt: Tilt) -> List<List<
   print = Print(card)
   rig = Rig(card, card.ribs, print.width(), plastic)
   height_mm = F64(print.height()) * rig.column_width
-  frame = Frame(rig, height_mm, [tilt], size: 40)
-  scan = Scan(print, height_mm, frame)
-  view = View(rig, frame, eye, tilt)
-  List.filled_by(frame.height, y => view.row(scan, y))
+  viewport = Viewport(rig, height_mm, [tilt], size: 40)
+  scan = Scan(print, height_mm, viewport)
+  view = View(rig, viewport, eye, tilt)
+  List.filled_by(viewport.height, y => view.row(scan, y))
 }
 
 fn middle_of(rows: [List<Pixel>]) -> Pixel { rows[rows.size / 2][20] }
@@ -62,7 +62,7 @@ test "the picture is upright, and not mirrored" {
   expect initials([rows[4][9], rows[4][30], rows[15][9], rows[15][30]]) == "rbbb"
 }
 
-test "the near edge looks taller, and all of it is in the frame" {
+test "the near edge looks taller, and all of it is in the viewport" {
   rows = see(flag, :left, 30)
   heights = List.filled_by(40, x => rows.count(row => row[x] != backdrop))
 
@@ -106,12 +106,12 @@ fn Hatching.lights(self, eye: Eye, tilt: Tilt, zoom: Int) -> List<List<Light>> {
   card = CardFile { ..traffic_light, width: 63.5, dpi: 160 }.card()
   rig = Rig(card, card.ribs, @width(), card.plastic)
   height_mm = F64(@height()) * rig.column_width
-  Frame { width, height, pixel_mm } = Frame(rig, height_mm, [tilt], size: 16)
-  frame = Frame { width: width * zoom, height: height * zoom, pixel_mm: pixel_mm / F64(zoom) }
-  scan = Scan(self, height_mm, frame)
-  view = View(rig, frame, eye, tilt)
+  Viewport { width, height, pixel_mm } = Viewport(rig, height_mm, [tilt], size: 16)
+  viewport = Viewport { width: width * zoom, height: height * zoom, pixel_mm: pixel_mm / F64(zoom) }
+  scan = Scan(self, height_mm, viewport)
+  view = View(rig, viewport, eye, tilt)
   var lights = List.filled(height, List.filled(width, color.darkness))
-  for y in 0..frame.height {
+  for y in 0..viewport.height {
     for x, pixel in view.row(scan, y) {
       lights[y / zoom][x / zoom].add(pixel.light(), 1 / F64(zoom * zoom))
     }
