@@ -9,8 +9,13 @@ import ./words { Words }
 const max_shapes = 1_000_000
 const max_points = 20_000_000
 
-// A layer or a pose, with its shapes from the bottom one up.
-pub data Drawing { name: Text, is_pose: Bool, hold: Hold, shapes: List<Shape> = [] }
+// Its shapes are listed from the bottom one up.
+pub data Pose { name: Text, hold: Hold, shapes: List<Shape> }
+
+type Role = layer | pose(Hold)
+
+// A layer or a pose, while the file is being read.
+data Drawing { name: Text, role: Role, shapes: List<Shape> = [] }
 
 // New shapes go in the last of the drawings.
 pub type Artwork {
@@ -23,7 +28,12 @@ pub type Artwork {
 
 pub fn Artwork.new() -> Artwork { Artwork { colors: Map(), drawings: [], positions: Map() } }
 
-pub fn Artwork.poses(self) -> List<Drawing> { @drawings.filter(drawing => drawing.is_pose) }
+pub fn Artwork.poses(self) -> List<Pose> {
+  @drawings.filter_map(drawing => match drawing.role {
+    :pose(hold) => Pose { name: drawing.name, hold, shapes: drawing.shapes }
+    :layer => none
+  })
+}
 
 // Reads the rest of a line that began with `keyword`.
 pub fn Artwork.read_line(edit self, keyword: Str, edit words: Words) {
@@ -52,11 +62,10 @@ fn Artwork.start_drawing(edit self, edit words: Words, is_pose: Bool) {
     fail words.mistake("there's already a layer or pose named '{name}'")
   }
 
-  has_hold = words.eat("hold")
-  if has_hold and not is_pose { fail words.mistake("only a pose can have a hold") }
-  hold = if has_hold { read_hold(edit words) } else { 1 }
+  role: Role = if is_pose { :pose(read_hold(edit words)) } else { :layer }
+  if role is :layer and words.eat("hold") { fail words.mistake("only a pose can have a hold") }
   @positions[name] = @drawings.size
-  @drawings.push(Drawing { name, is_pose, hold })
+  @drawings.push(Drawing { name, role })
 }
 
 fn Artwork.add(edit self, take added: List<Shape>, words: Words) {
@@ -120,6 +129,7 @@ fn Artwork.read_use(self, edit words: Words) -> List<Shape> {
 }
 
 fn read_hold(edit words: Words) -> Hold {
+  if not words.eat("hold") { return 1 }
   words.next("a whole number from 1 to 100", word => Hold.of(try word.to_int()))
 }
 

@@ -1,6 +1,6 @@
 import ./words { Mistake }
 
-fn read_poses(lines: [Str]) -> List<Drawing> {
+fn read_poses(lines: [Str]) -> List<Pose> {
   var artwork = Artwork()
   for at, line in lines {
     var words = Words(line, at + 1)
@@ -54,7 +54,7 @@ test "a pose stacks layers, which may use layers" {
 test "a hold is 1 unless the pose's own line gives one, and a pose may be named hold" {
   poses = read_poses(["pose a hold 100", "pose hold", "use a", "pose b hold 2", "use hold"])
   expect poses.map(pose => "{pose.name} {pose.hold}") == ["a 100", "hold 1", "b 2"]
-  expect read_poses(["pose hold hold 3"]) == [Drawing { name: "hold", is_pose: true, hold: 3 }]
+  expect read_poses(["pose hold hold 3"]) == [Pose { name: "hold", hold: 3, shapes: [] }]
 }
 
 test "a missing, bad or misplaced hold is explained" {

@@ -1,5 +1,5 @@
 // Reads a card file. A Card is a job that the printer can do, since any other is refused here.
-import ./artwork { Artwork, Drawing }
+import ./artwork { Artwork, Pose }
 import ./holds { Hold, Holds }
 import ./lens { Index, Lens, Plastic }
 import ./spacing { Amount, Dpi, Exact, Side, Spacing, Unit, to_float }
@@ -16,7 +16,7 @@ pub type Card {
   pub readonly dpi: Dpi,
   pub readonly plastic: Plastic,
   pub readonly viewer: Viewer,
-  pub readonly poses: List<Drawing>,
+  pub readonly poses: List<Pose>,
   pub readonly strips: Strips,
   pub readonly ribs: Size,  // The whole ribs that fit across it.
 }
@@ -90,7 +90,7 @@ pub fn Card.read(text: Str) -> Card {
   Card(settings, artwork.poses())
 }
 
-fn Card.new(settings: Settings, take poses: List<Drawing>) -> Card {
+fn Card.new(settings: Settings, take poses: List<Pose>) -> Card {
   // The card has the size, spacing and printer that were given, and its poses in their order.
   claim if succeeds {
     settings.size == (result.width, result.height)
