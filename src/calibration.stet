@@ -6,8 +6,9 @@ import ./card { Card, Refusal }
 import ./color { Pixel }
 import ./font
 import ./holds { Holds }
+import ./lengths { Dpi, Exact }
 import ./raster { Raster }
-import ./spacing { Amount, Dpi, Exact, Pitch, Spacing, Term }
+import ./spacing { Amount, Pitch, Spacing, Term }
 import ./steps { BandCount }
 
 // The labels' dots are this large, and the rest of the layout is counted in those dots.
@@ -45,11 +46,11 @@ pub fn Calibration.new(card: Card, count: BandCount, step: Amount) -> Calibratio
 
   places = max(places_in(card.spacing.amount), places_in(step))
   bands = spacings.map(band => Band {
-    label: spacing.to_float(band.amount).to_fixed(places),
+    label: lengths.to_float(band.amount).to_fixed(places),
     pitch: band_pitch(band, card.dpi),
   })
 
-  scale = spacing.dots_along(label_dot_mm, card.dpi)
+  scale = lengths.dots_along(label_dot_mm, card.dpi)
   margin = (font.width(bands[count - 1].label) + 2 * label_padding) * scale
   pitch = card.strips.pitch
   half_ribs = (card.ribs + (margin * pitch.ribs).ceil_div(pitch.columns)).ceil_div(2)

@@ -1,8 +1,9 @@
 // Reads a card file. A Card is a job that the printer can do, since any other is refused here.
 import ./artwork { Artwork, Pose }
 import ./holds { Hold, Holds }
+import ./lengths { Dpi, Exact, Side, to_float }
 import ./lens { Index, Lens, Plastic }
-import ./spacing { Amount, Dpi, Exact, Side, Spacing, Unit, to_float }
+import ./spacing { Amount, Spacing, Unit }
 import ./strips { Strips }
 import ./viewer { Viewer }
 import ./words { Mistake, Words, lines_of }
@@ -152,7 +153,7 @@ fn set_once<T>(edit setting: T?, take value: T, words: Words) {
 fn read_size(edit words: Words) -> (Side, Side) { (read_side(edit words), read_side(edit words)) }
 
 fn read_side(edit words: Words) -> Side {
-  words.next("millimeters above 0 and up to 2000, to at most 6 places", spacing.read_side)
+  words.next("millimeters above 0 and up to 2000, to at most 6 places", lengths.read_side)
 }
 
 fn read_spacing(edit words: Words) -> Spacing {

@@ -3,8 +3,8 @@
 import ./card_files { CardFile, traffic_light }
 import ./color { Light }
 import ./layout { Bleed, Paper }
+import ./lengths { Side }
 import ./rig { Rig }
-import ./spacing { Side }
 
 const rays = 16
 

@@ -2,6 +2,7 @@
 import vectors { vec2 }
 import ./card { Card }
 import ./color { Pixel }
+import ./lengths
 import ./raster { Raster }
 import ./scanline
 import ./seams { Seams }
@@ -35,7 +36,7 @@ pub fn Print.new(card: Card) -> Print {
 pub Print is Raster {
   fn width(self) -> Int { @owners.size }
 
-  fn height(self) -> Int { spacing.dots_along(@card.height, @card.dpi) }
+  fn height(self) -> Int { lengths.dots_along(@card.height, @card.dpi) }
 
   fn row(self, y: Int) -> List<Pixel> {
     // Each dot has the color that was worked out for its own pose at its own rib.
@@ -53,7 +54,7 @@ pub Print is Raster {
 // Returns how many millimeters down the drawing a row's center is. One that's on a level edge is
 // taken to be just below it.
 fn Print.down(self, y: Int) -> F64 {
-  @seams.clear_of((F64(y) + 0.5) / F64(@height()) * spacing.to_float(@card.height))
+  @seams.clear_of((F64(y) + 0.5) / F64(@height()) * lengths.to_float(@card.height))
 }
 
 // Lays out one row of the print, given the color that each pose has under each rib.
@@ -77,7 +78,7 @@ fn colors_by_rib(card: Card, pose: [Shape], down: F64) -> List<Pixel> {
   claim result.size == card.ribs
 
   rib_width = card.spacing.millimeters()
-  trimmed = (spacing.to_float(card.width) - F64(card.ribs) * rib_width) / 2
+  trimmed = (lengths.to_float(card.width) - F64(card.ribs) * rib_width) / 2
   scanline.averages(pose, vec2(trimmed, down), rib_width, card.ribs).map(light => light.pixel())
 }
 

@@ -4,8 +4,8 @@
 // card's spacing, which is a little wider, each copy would show another pose.
 import ./card { Card }
 import ./interlace { Print }
+import ./lengths { Dpi, Exact, Side, dots_along }
 import ./rig
-import ./spacing { Dpi, Exact, Side, dots_along }
 import ./strips { is_within_half }
 
 // The millimeters that the printer can reach.
@@ -20,7 +20,7 @@ pub Paper is FromText {
 
   fn read(text: Str) -> Paper? {
     (width, height) = text.cut('x')
-    Paper { width: try spacing.read_side(width), height: try spacing.read_side(try height) }
+    Paper { width: try lengths.read_side(width), height: try lengths.read_side(try height) }
   }
 }
 
@@ -91,8 +91,8 @@ pub fn Layout.new(card: Card, paper: Paper, bleed_mm: Bleed) -> Layout {
       or paper.height.units * card.dpi < (Print(card).height() + around) * 25_400_000)
 
   print = Print(card)
-  width = spacing.dots_within(paper.width, card.dpi)
-  height = spacing.dots_within(paper.height, card.dpi)
+  width = lengths.dots_within(paper.width, card.dpi)
+  height = lengths.dots_within(paper.height, card.dpi)
   frame = dots_along(frame_mm, card.dpi)
   bleed = dots_along(bleed_mm, card.dpi)
   margin = bleed + dots_along(border_mm, card.dpi)
@@ -101,8 +101,8 @@ pub fn Layout.new(card: Card, paper: Paper, bleed_mm: Bleed) -> Layout {
   copy_height = print.height() + 2 * margin
   if copy_width + 2 * frame > width or copy_height + 2 * frame > height {
     fail NoRoom {
-      width: spacing.millimeters_for(copy_width + 2 * frame, card.dpi),
-      height: spacing.millimeters_for(copy_height + 2 * frame, card.dpi),
+      width: lengths.millimeters_for(copy_width + 2 * frame, card.dpi),
+      height: lengths.millimeters_for(copy_height + 2 * frame, card.dpi),
     }
   }
 

@@ -2,8 +2,8 @@
 //
 // The ribs run down the card, so every row is seen through the same cross-section.
 import ./card { Card }
+import ./lengths
 import ./lens { Plastic }
-import ./spacing
 import ./viewer { Eye, Tilt, Viewer }
 
 pub const rays_per_rib = 128
@@ -38,7 +38,7 @@ pub fn Rig.new(card: Card, sheet_ribs: Int, columns: Int, actual: Plastic) -> Ri
     viewer: card.viewer,
     sheet_left: (F64(ribs) * plastic.rib_width - F64(sheet_ribs) * card.plastic.rib_width) / 2,
     seen_width: F64(sheet_ribs) * card.plastic.rib_width / fanning,
-    column_width: spacing.dot_millimeters(card.dpi),
+    column_width: lengths.dot_millimeters(card.dpi),
     columns,
   }
 }
@@ -49,7 +49,7 @@ pub fn Rig.new(card: Card, sheet_ribs: Int, columns: Int, actual: Plastic) -> Ri
 pub fn fanning_across(card: Card) -> F64 {
   lens = card.plastic.lens
   near_middle = 1 + lens.thickness / lens.index / card.viewer.distance
-  edge = spacing.to_float(card.width) / 2 / near_middle
+  edge = lengths.to_float(card.width) / 2 / near_middle
   inside = (edge.atan2(card.viewer.distance).sin() / lens.index).asin()
   1 + lens.thickness * inside.tan() / edge
 }

@@ -1,15 +1,9 @@
 // Rib spacing, as a card maker gives it and as the printer sees it. All of it is exact, since a
 // rounding error in one rib would add up across the sheet.
+import ./lengths { Dpi, Exact, Side, to_float, units_in_inch, units_in_one }
 
-// The upper limits in this module are far beyond any real plastic or printer.
-pub type Exact = Decimal(6)
+// The upper limit is far beyond any real plastic.
 pub type Amount = Exact where 0 < it <= 1000
-pub type Dpi = Int where 1 <= it <= 10_000
-pub type Side = Exact where 0 < it <= 2000  // A width or a height, in millimeters.
-pub type Length = Exact where 0 <= it <= 2000
-
-const units_in_one = 1_000_000
-const units_in_inch = 25_400_000  // The units of an Exact number of millimeters.
 
 // Ribs per inch, or millimeters per rib.
 pub type Unit = lpi | mm
@@ -61,27 +55,6 @@ pub fn Spacing.millimeters(self) -> F64 {
 pub fn Spacing.label(self) -> Text { "{@amount.text().without_trailing_zeros()} {@unit.name}" }
 
 pub fn Pitch.columns_per_rib(self) -> F64 { F64(@columns) / F64(@ribs) }
-
-pub fn to_float(number: Exact) -> F64 { F64(number.units) / F64(units_in_one) }
-
-pub fn read_side(text: Str) -> Side? { Side.of(try Exact.read(text)) }
-
-// Returns how many printer dots it takes to cover a length.
-pub fn dots_along(length: Length, dpi: Dpi) -> Int {
-  claim (result - 1) * 25_400_000 < length.units * dpi <= result * 25_400_000
-
-  (length.units * dpi).ceil_div(units_in_inch)
-}
-
-// Returns how many whole dots fit in a length.
-pub fn dots_within(length: Length, dpi: Dpi) -> Int { length.units * dpi / units_in_inch }
-
-// Returns the least whole millimeters that this many dots fit in.
-pub fn millimeters_for(dots: Size, dpi: Dpi) -> Int {
-  (dots * units_in_inch).ceil_div(dpi * units_in_one)
-}
-
-pub fn dot_millimeters(dpi: Dpi) -> F64 { 25.4 / F64(dpi) }
 
 // Ribs that fit in a width also fit when both are measured in columns.
 pub proof fn fits_in_columns(spacing: Spacing, dpi: Dpi, ribs: Int, width: Side) {

@@ -17,5 +17,3 @@ test "a rib counts only if all of it fits" {
 
 expect same_in_mm.label() == "0.635 mm"
 expect forty_lpi.label() == "40 lpi"
-expect dots_along(25.4, 600) == 600
-expect dots_along(0.000001, 1) == 1

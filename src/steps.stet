@@ -1,6 +1,7 @@
 // Chooses the step between a calibration sheet's bands, and judges a step that was given.
 import ./card { Card }
-import ./spacing { Amount, Exact }
+import ./lengths { Exact }
+import ./spacing { Amount }
 
 pub type BandCount = Int where 1 <= it <= 1000
 
