@@ -74,7 +74,7 @@ pub fn Advice.explanation(self) -> Text {
     :fine_step(least) => "the step is too fine to tell neighboring bands apart; "
       + "use {least.text().without_trailing_zeros()} or more"
     :narrow_span(coarser) =>
-      "if every band has bars, " + "try --step {coarser.text().without_trailing_zeros()} first"
+      "if every band has bars, try --step {coarser.text().without_trailing_zeros()} first"
   }
 }
 
@@ -118,6 +118,7 @@ pub proof fn unwarned_bands_differ(card: Card, count: BandCount, step: Amount) {
   claim 100 * step.units * max(card.ribs, 100) >= 8 * card.spacing.amount.units
 
   spec columns = columns_across(card)
+  prove step.units * columns >= card.spacing.amount.units
   prove columns * pitch.ribs <= card.ribs * pitch.columns
 }
 
