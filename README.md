@@ -83,7 +83,8 @@ on, use `examples/acrobat.card`, which has eight poses.
 | `impose` | It fills your `--paper` with as many copies as fit, with crop marks and a frame to line up the plastic by. Without `-o`, it just gives the plan. |
 | `rays` | It draws a cross-section of the middle ribs as SVG, with each eye's rays at a `--tilt`, and the strips where they land. |
 
-A positive tilt brings the card's right edge nearer, up to 60 degrees.
+The card tilts left and right, so the two eyes may see different poses. A positive tilt brings its
+right edge nearer, up to 60 degrees.
 
 The exit code is 1 if the job is refused, 2 for a mistake in the card or the command line, and 3 if
 the output can't be written. A warning is a line on standard error that begins `ribbed: warning: `.
